@@ -1,0 +1,14 @@
+# Notes
+
+## Open questions about the spec
+- **What is an entry?** Here it's a position that the user supplied or wrote to, whatever it holds. So a position that still holds the background value survives a conversion and can be written afterward. Telling entries from padding takes one bit beside each value, which is counted as part of its slot.
+- **May widening change the layout?** Here it may, since one far corner would turn a narrow band into a full table. A caller who wants to keep a layout names it.
+- **Does the background count in a product?** Here it does, as it would in a full table, so that the answer doesn't depend on the layout.
+
+## Rules that must always hold
+1. A write never lands in another cell, and one that's refused changes nothing.
+2. Reading outside the stored shape gives the background value.
+3. I get the layout with the fewest slots, counting its index, and it has room for every position that I supplied.
+4. Converting, transposing and widening never lose, change or invent an entry.
+5. A walk gives me each entry of its row or column once, in order.
+6. Multiplying by a vector gives what the full table would.
