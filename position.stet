@@ -1,0 +1,26 @@
+// The cells of a square table.
+
+// The most rows that a table can have. Past this, the price of a band might not fit in an Int.
+pub const max_size = 1 << 31
+
+// A table's number of rows, which is also its number of columns.
+pub type Side = Int where 0 <= it <= max_size
+
+// Names a diagonal by its column minus its row, so the main diagonal is 0, and those above it are
+// positive.
+pub type Offset = Int where -max_size <= it <= max_size
+
+// Rows and columns count from 0.
+pub data Position { row: Int, column: Int }
+
+pub fn is_inside(size: Side, row: Int, column: Int) -> Bool {
+  0 <= row < size and 0 <= column < size
+}
+
+pub spec fn are_inside(size: Int, positions: [Position]) -> Bool {
+  every at in positions { 0 <= at.row < size and 0 <= at.column < size }
+}
+
+pub spec fn has_diagonal(positions: [Position], offset: Int) -> Bool {
+  any at in positions { at.column - at.row == offset }
+}

@@ -1,0 +1,53 @@
+// A fixed-width band: each row has one slot for each of a run of neighboring diagonals. Rows follow
+// one another, and where the band overhangs the table's edge, its slots go unused.
+import ../position { Offset, Position, Side, are_inside, has_diagonal, is_inside, max_size }
+
+type Width = Int where 0 <= it < 2 * max_size
+
+pub type Band { pub readonly size: Side, pub readonly lowest: Offset, pub readonly width: Width }
+
+// Returns the narrowest band that has all of the positions.
+pub fn Band.covering(size: Side, positions: [Position]) -> Band {
+  proved require are_inside(size, positions)
+  claim result.size == size
+  claim every at in positions { result.stores(at.row, at.column) }
+  claim if positions.is_empty() {
+    result.width == 0
+  } else {
+    has_diagonal(positions, result.lowest)
+      and has_diagonal(positions, result.lowest + result.width - 1)
+  }
+
+  first = positions.first() else return Band { size, lowest: 0, width: 0 }
+  var lowest = first.column - first.row, highest = lowest
+  for at in positions {
+    lowest = min(lowest, at.column - at.row)
+    highest = max(highest, at.column - at.row)
+  }
+
+  Band { size, lowest, width: highest - lowest + 1 }
+}
+
+pub fn Band.value_slots(self) -> Int { @size * @width }
+
+// The index is the lowest diagonal and the width.
+pub fn Band.index_slots(self) -> Int { 2 }
+
+pub spec fn Band.stores(self, row: Int, column: Int) -> Bool {
+  0 <= row < @size and 0 <= column < @size and @lowest <= column - row < @lowest + @width
+}
+
+// Returns where a cell's value is kept, or none if it's outside the band.
+pub fn Band.slot(self, row: Int, column: Int) -> Int? {
+  claim (result is not none) == @stores(row, column)
+  claim if result is some(slot) { 0 <= slot < @value_slots() }
+
+  if not is_inside(@size, row, column) { return none }
+  across = column - row - @lowest
+  if 0 <= across < @width { row * @width + across } else { none }
+}
+
+pub proof fn Band.shares_no_slot(self, a: Position, b: Position) {
+  require a != b, @stores(a.row, a.column)
+  claim @slot(a.row, a.column) != @slot(b.row, b.column)
+}
