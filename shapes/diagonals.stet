@@ -1,0 +1,108 @@
+// A list of whole diagonals, from the lowest to the highest. Each takes only as many slots as it
+// has cells, so one that's near a corner costs almost nothing.
+import bitset { BitSet }
+import ../position { Offset, Position, Side, are_inside, has_diagonal, is_inside }
+
+// `start` is the slot of the diagonal's top left cell.
+pub data Diagonal { offset: Offset, start: Start }
+
+type Start = Int where 0 <= it <= 1 << 62
+
+pub type Diagonals { pub readonly size: Side, pub readonly list: List<Diagonal> }
+  claim are_packed(@size, @list)
+
+// The diagonals are in order, and each one's slots come right after the last one's.
+spec fn are_packed(size: Int, list: [Diagonal]) -> Bool {
+  (every diagonal in list { -size < diagonal.offset < size })
+    and (every i, diagonal in list {
+      diagonal.start == if i == 0 { 0 } else { end_of(size, list[i - 1]) }
+    })
+    and every j in 0..list.size {
+      every i in 0..j {
+        list[i].offset < list[j].offset and end_of(size, list[i]) <= list[j].start
+      }
+    }
+}
+
+spec fn end_of(size: Int, diagonal: Diagonal) -> Int {
+  diagonal.start + size - diagonal.offset.abs()
+}
+
+// Returns the diagonals that the positions lie on, and no others.
+pub fn Diagonals.covering(size: Side, positions: [Position]) -> Diagonals {
+  proved require are_inside(size, positions)
+  claim result.size == size
+  claim every at in positions { result.stores(at.row, at.column) }
+  claim every diagonal in result.list { has_diagonal(positions, diagonal.offset) }
+
+  offsets = offsets_of(size, positions)
+  var list = List<Diagonal>(), start = 0
+  for done, offset in offsets {
+    invariant list.size == done and every i in 0..done { list[i].offset == offsets[i] }
+
+    list.push(Diagonal { offset, start })
+    start += size - offset.abs()
+  }
+
+  Diagonals { size, list }
+}
+
+// Returns each diagonal that's in use once, from the lowest to the highest.
+fn offsets_of(size: Side, positions: [Position]) -> List<Int> {
+  proved require are_inside(size, positions)
+  claim every at in positions { result.has(at.column - at.row) }
+  claim every offset in result { has_diagonal(positions, offset) }
+  claim every j in 0..result.size {
+    every i in 0..j { result[i] < result[j] }
+  }
+
+  // A BitSet can't hold a negative number, so it has each offset plus the size.
+  var used = BitSet.new()
+  for done, at in positions {
+    invariant every seen in positions[..done] { used.has(seen.column - seen.row + size) }
+    invariant every shifted: Int {
+      if used.has(shifted) { has_diagonal(positions, shifted - size) }
+    }
+
+    used.add(at.column - at.row + size)
+  }
+
+  used.list().map(shifted => shifted - size)
+}
+
+pub fn Diagonals.value_slots(self) -> Int {
+  last = @list.last() else return 0
+  last.start + @size - last.offset.abs()
+}
+
+// The index is each diagonal's offset and start.
+pub fn Diagonals.index_slots(self) -> Int { 2 * @list.size }
+
+pub spec fn Diagonals.stores(self, row: Int, column: Int) -> Bool {
+  0 <= row < @size
+    and 0 <= column < @size
+    and any diagonal in @list { diagonal.offset == column - row }
+}
+
+// Returns where a cell's value is kept, or none if its diagonal isn't in the list.
+pub fn Diagonals.slot(self, row: Int, column: Int) -> Int? {
+  claim (result is not none) == @stores(row, column)
+  claim if result is some(slot) { 0 <= slot < @value_slots() }
+
+  if not is_inside(@size, row, column) { return none }
+  diagonal = try @list.get(@count_below(column - row))
+  if diagonal.offset == column - row { diagonal.start + min(row, column) } else { none }
+}
+
+// Returns how many of the diagonals are lower than `offset`, by a binary search.
+pub fn Diagonals.count_below(self, offset: Int) -> Int {
+  claim 0 <= result <= @list.size
+  claim every i, diagonal in @list { (i < result) == (diagonal.offset < offset) }
+
+  @list.partition_point(diagonal => diagonal.offset < offset)
+}
+
+pub proof fn Diagonals.shares_no_slot(self, a: Position, b: Position) {
+  require a != b, @stores(a.row, a.column)
+  claim @slot(a.row, a.column) != @slot(b.row, b.column)
+}
