@@ -24,3 +24,7 @@ pub spec fn are_inside(size: Int, positions: [Position]) -> Bool {
 pub spec fn has_diagonal(positions: [Position], offset: Int) -> Bool {
   any at in positions { at.column - at.row == offset }
 }
+
+pub spec fn has_cell(positions: [Position], row: Int, column: Int) -> Bool {
+  any at in positions { at.row == row and at.column == column }
+}

@@ -1,0 +1,108 @@
+// A skyline: each row is stored from its first entry to its last, and rows follow one another.
+import ../position { Position, Side, are_inside, has_cell, is_inside }
+import ./band { Band }
+
+type Start = Int where 0 <= it <= 1 << 62
+
+// Row r begins at the column firsts[r], and has the slots from starts[r] up to starts[r + 1].
+// `bounds` is a band that has every stored cell, so that a column walk needn't ask every row.
+pub type Skyline {
+  pub readonly bounds: Band,
+  pub readonly firsts: List<Side>,
+  pub readonly starts: List<Start>,
+}
+  claim @firsts.size == @bounds.size and are_rising(@bounds.size, @starts)
+  claim every row, first in @firsts {
+    fits(@bounds, row, first, first + @starts[row + 1] - @starts[row])
+  }
+
+spec fn are_rising(size: Int, starts: [Start]) -> Bool {
+  starts.size == size + 1 and starts[0] == 0 and every j in 0..starts.size {
+    every i in 0..j { starts[i] <= starts[j] }
+  }
+}
+
+// A row's columns from `first` up to `end` are inside the table and the band.
+spec fn fits(bounds: Band, row: Int, first: Int, end: Int) -> Bool {
+  first <= end <= bounds.size
+    and (first == end or (bounds.stores(row, first) and bounds.stores(row, end - 1)))
+}
+
+// Returns the skyline whose rows each run from their first position to their last.
+pub fn Skyline.covering(size: Side, positions: [Position]) -> Skyline {
+  proved require are_inside(size, positions)
+  claim result.bounds.size == size
+  claim every at in positions { result.stores(at.row, at.column) }
+  claim every row, first in result.firsts { is_tight(positions, row, first, result.end(row)) }
+
+  (firsts, ends) = extents_of(size, positions)
+  var starts: List<Start> = [0]
+  for row in 0..size {
+    invariant are_rising(row, starts) and starts[row] <= row * (1 << 31)
+    invariant every done in 0..row { starts[done + 1] - starts[done] == ends[done] - firsts[done] }
+
+    starts.push(starts[row] + ends[row] - firsts[row])
+  }
+
+  Skyline { bounds: Band.covering(size, positions), firsts, starts }
+}
+
+// A row is empty, or else begins and ends with one of the positions.
+pub spec fn is_tight(positions: [Position], row: Int, first: Int, end: Int) -> Bool {
+  first == end
+    or (first < end and has_cell(positions, row, first) and has_cell(positions, row, end - 1))
+}
+
+// Returns each row's first column, and the column after its last. Both are 0 for an empty row.
+fn extents_of(size: Side, positions: [Position]) -> (List<Side>, List<Side>) {
+  proved require are_inside(size, positions)
+  claim result.0.size == size and result.1.size == size
+  claim every at in positions { result.0[at.row] <= at.column < result.1[at.row] }
+  claim every row in 0..size { is_tight(positions, row, result.0[row], result.1[row]) }
+
+  var firsts = List.filled(size, Side(0)), ends = List.filled(size, Side(0))
+  for done, at in positions {
+    invariant firsts.size == size and ends.size == size
+    invariant every seen in positions[..done] { firsts[seen.row] <= seen.column < ends[seen.row] }
+    invariant every row in 0..size { is_tight(positions, row, firsts[row], ends[row]) }
+
+    if firsts[at.row] == ends[at.row] {
+      firsts[at.row] = at.column
+      ends[at.row] = at.column + 1
+    } else {
+      firsts[at.row] = min(firsts[at.row], at.column)
+      ends[at.row] = max(ends[at.row], at.column + 1)
+    }
+  }
+
+  (firsts, ends)
+}
+
+pub fn Skyline.value_slots(self) -> Int { @starts[@bounds.size] }
+
+pub fn Skyline.index_slots(self) -> Int { @firsts.size + @starts.size + @bounds.index_slots() }
+
+// Returns the column after a row's last stored cell.
+pub fn Skyline.end(self, row: Int) -> Int {
+  require 0 <= row < @bounds.size
+
+  @firsts[row] + @starts[row + 1] - @starts[row]
+}
+
+pub spec fn Skyline.stores(self, row: Int, column: Int) -> Bool {
+  0 <= row < @bounds.size and @firsts[row] <= column < @end(row)
+}
+
+// Returns where a cell's value is kept, or none if it's outside its row's extent.
+pub fn Skyline.slot(self, row: Int, column: Int) -> Int? {
+  claim (result is not none) == @stores(row, column)
+  claim if result is some(slot) { 0 <= slot < @value_slots() }
+
+  if not is_inside(@bounds.size, row, column) { return none }
+  if @firsts[row] <= column < @end(row) { @starts[row] + column - @firsts[row] } else { none }
+}
+
+pub proof fn Skyline.shares_no_slot(self, a: Position, b: Position) {
+  require a != b, @stores(a.row, a.column)
+  claim @slot(a.row, a.column) != @slot(b.row, b.column)
+}
