@@ -1,0 +1,33 @@
+// The occupied positions of a table, and what each layout would take to store them.
+import ./position { Position, Side, are_inside, is_inside }
+import ./problem { Problem }
+import ./shapes/shape { Layout, Price, Shape }
+
+pub type Pattern { pub readonly size: Side, pub readonly positions: List<Position> }
+  claim are_inside(@size, @positions)
+
+// `size` is the number of rows, and of columns. The positions may be in any order, and may repeat.
+pub fn Pattern.new(size: Int, take positions: List<Position>) -> Pattern fails Problem {
+  claim succeeds == (0 <= size <= 1 << 31 and are_inside(size, old positions))
+  claim if succeeds { result.size == size and result.positions == old positions }
+
+  side = Side.of(size) else fail :bad_size(size)
+  for at in positions {
+    if not is_inside(side, at.row, at.column) { fail :outside_table(at) }
+  }
+
+  Pattern { size: side, positions }
+}
+
+// Returns what a table of this pattern would take in a layout, without making room for its values.
+pub fn Pattern.price(self, layout: Layout) -> Price {
+  Shape.covering(layout, @size, @positions).price()
+}
+
+// Returns the layout with the fewest slots, counting its index. A tie goes to the band, and then to
+// the diagonals.
+pub fn Pattern.cheapest(self) -> Layout {
+  claim every layout: Layout { @price(result).slots() <= @price(layout).slots() }
+
+  Shape.cheapest(@size, @positions).layout()
+}

@@ -1,0 +1,83 @@
+// The three layouts behind one interface. A shape says which cells are stored and in which slots,
+// and holds no values.
+import ../position { Position, Side, are_inside }
+import ./band { Band }
+import ./diagonals { Diagonals }
+import ./skyline { Skyline }
+
+pub type Layout = band | diagonals | skyline
+
+// What a layout takes, in slots. A slot holds one value, or one number of the index.
+pub data Price { values: Int, index: Int }
+
+pub fn Price.slots(self) -> Int { @values + @index }
+
+pub type Shape = band(Band) | diagonals(Diagonals) | skyline(Skyline)
+
+// Returns the smallest shape of this layout that has all of the positions.
+pub fn Shape.covering(layout: Layout, size: Side, positions: [Position]) -> Shape {
+  proved require are_inside(size, positions)
+  claim result.layout() == layout and result.covers(size, positions)
+
+  match layout {
+    :band => :band(Band.covering(size, positions))
+    :diagonals => :diagonals(Diagonals.covering(size, positions))
+    :skyline => :skyline(Skyline.covering(size, positions))
+  }
+}
+
+// Returns the shape with the fewest slots that has all of the positions. A tie goes to the band and
+// then to the diagonals, which have the simpler indexes.
+pub fn Shape.cheapest(size: Side, positions: [Position]) -> Shape {
+  proved require are_inside(size, positions)
+  claim result.covers(size, positions)
+  claim identical(result, Shape.covering(result.layout(), size, positions))
+  claim every layout: Layout {
+    result.price().slots() <= Shape.covering(layout, size, positions).price().slots()
+  }
+
+  band = Shape.covering(:band, size, positions)
+  diagonals = Shape.covering(:diagonals, size, positions)
+  skyline = Shape.covering(:skyline, size, positions)
+  cheaper(cheaper(band, diagonals), skyline)
+}
+
+fn cheaper(take preferred: Shape, take other: Shape) -> Shape {
+  if other.price().slots() < preferred.price().slots() { other } else { preferred }
+}
+
+pub fn Shape.layout(self) -> Layout {
+  match self {
+    :band(_) => :band
+    :diagonals(_) => :diagonals
+    :skyline(_) => :skyline
+  }
+}
+
+pub fn Shape.size(self) -> Side {
+  match self {
+    :band(band) => band.size
+    :diagonals(diagonals) => diagonals.size
+    :skyline(skyline) => skyline.bounds.size
+  }
+}
+
+pub fn Shape.price(self) -> Price {
+  match self {
+    :band(band) => Price { values: band.value_slots(), index: band.index_slots() }
+    :diagonals(list) => Price { values: list.value_slots(), index: list.index_slots() }
+    :skyline(skyline) => Price { values: skyline.value_slots(), index: skyline.index_slots() }
+  }
+}
+
+pub spec fn Shape.stores(self, row: Int, column: Int) -> Bool {
+  match self {
+    :band(band) => band.stores(row, column)
+    :diagonals(diagonals) => diagonals.stores(row, column)
+    :skyline(skyline) => skyline.stores(row, column)
+  }
+}
+
+pub spec fn Shape.covers(self, size: Int, positions: [Position]) -> Bool {
+  @size() == size and every at in positions { @stores(at.row, at.column) }
+}

@@ -1,0 +1,36 @@
+// Patterns that several of the tests use.
+import banded { Pattern, Position }
+
+pub fn at(row: Int, column: Int) -> Position { Position { row, column } }
+
+// Returns every cell of a table, row by row.
+pub fn cells_of(size: Int) -> List<Position> {
+  List.filled_by(size * size, n => at(n / size, n % size))
+}
+
+pub fn pattern_where(size: Int, is_occupied: fn(Int, Int) -> Bool) -> Pattern {
+  Pattern(size, cells_of(size).filter(cell => is_occupied(cell.row, cell.column)))
+}
+
+// Each link touches the next.
+pub fn chain(size: Int) -> Pattern { pattern_where(size, (r, c) => (r - c).abs() <= 1) }
+
+// A chain whose last link touches its first.
+pub fn ring(size: Int) -> Pattern {
+  pattern_where(size, (r, c) => (r - c).abs() <= 1 or (r - c).abs() == size - 1)
+}
+
+// The main diagonal, and a full last row.
+pub fn hub(size: Int) -> Pattern { pattern_where(size, (r, c) => r == c or r == size - 1) }
+
+// A generated pattern, small enough that its positions often share a row or a diagonal.
+pub data Sketch { size: SmallSize, picks: List<(u8, u8)> }
+
+pub type SmallSize = Int where 0 <= it <= 7
+
+pub fn Sketch.positions(self) -> List<Position> {
+  if @size == 0 { return [] }
+  @picks.map(((row, column)) => at(Int(row) % @size, Int(column) % @size))
+}
+
+pub fn Sketch.pattern(self) -> Pattern { Pattern(@size, @positions()) }
