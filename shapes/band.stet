@@ -11,12 +11,7 @@ pub fn Band.covering(size: Side, positions: [Position]) -> Band {
   proved require are_inside(size, positions)
   claim result.size == size
   claim every at in positions { result.stores(at.row, at.column) }
-  claim if positions.is_empty() {
-    result.width == 0
-  } else {
-    has_diagonal(positions, result.lowest)
-      and has_diagonal(positions, result.lowest + result.width - 1)
-  }
+  claim result.hugs(positions)
 
   first = positions.first() else return Band { size, lowest: 0, width: 0 }
   var lowest = first.column - first.row, highest = lowest
@@ -50,4 +45,18 @@ pub fn Band.slot(self, row: Int, column: Int) -> Int? {
 pub proof fn Band.shares_no_slot(self, a: Position, b: Position) {
   require a != b, @stores(a.row, a.column)
   claim @slot(a.row, a.column) != @slot(b.row, b.column)
+}
+
+// The band is empty, or has a position on each of its edges.
+pub spec fn Band.hugs(self, positions: [Position]) -> Bool {
+  @width == 0
+    or (has_diagonal(positions, @lowest) and has_diagonal(positions, @lowest + @width - 1))
+}
+
+pub proof fn Band.is_smallest(self, positions: [Position], other: Band) {
+  require @hugs(positions), other.size == @size
+  require every at in positions { other.stores(at.row, at.column) }
+  claim @value_slots() <= other.value_slots()
+
+  prove @width <= other.width
 }

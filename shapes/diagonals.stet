@@ -33,7 +33,7 @@ pub fn Diagonals.covering(size: Side, positions: [Position]) -> Diagonals {
   proved require are_inside(size, positions)
   claim result.size == size
   claim every at in positions { result.stores(at.row, at.column) }
-  claim every diagonal in result.list { has_diagonal(positions, diagonal.offset) }
+  claim result.hugs(positions)
 
   offsets = offsets_of(size, positions)
   var list = List<Diagonal>(), start = 0
@@ -105,4 +105,37 @@ pub fn Diagonals.count_below(self, offset: Int) -> Int {
 pub proof fn Diagonals.shares_no_slot(self, a: Position, b: Position) {
   require a != b, @stores(a.row, a.column)
   claim @slot(a.row, a.column) != @slot(b.row, b.column)
+}
+
+// Each diagonal has a position on it.
+pub spec fn Diagonals.hugs(self, positions: [Position]) -> Bool {
+  every diagonal in @list { has_diagonal(positions, diagonal.offset) }
+}
+
+pub proof fn Diagonals.is_smallest(self, positions: [Position], other: Diagonals) {
+  require @hugs(positions), other.size == @size
+  require every at in positions { other.stores(at.row, at.column) }
+  claim @value_slots() <= other.value_slots() and @index_slots() <= other.index_slots()
+
+  if @list.last() is some(last) {
+    comes_no_later(@size, @list, other.list, @list.size - 1, other.count_below(last.offset))
+  }
+}
+
+// If every diagonal of `few` is also in `many`, then one has no more diagonals or slots before it
+// in `few` than it has in `many`.
+proof fn comes_no_later(size: Int, few: [Diagonal], many: [Diagonal], i: Int, j: Int) {
+  require are_packed(size, few), are_packed(size, many)
+  require every a in few {
+    any b in many { a.offset == b.offset }
+  }
+
+  require 0 <= i < few.size, 0 <= j < many.size, few[i].offset == many[j].offset
+  claim i <= j and few[i].start <= many[j].start
+  decreases i
+
+  if i > 0 {
+    earlier = many.find_where(b => b.offset == few[i - 1].offset) else never
+    comes_no_later(size, few, many, i - 1, earlier)
+  }
 }

@@ -17,7 +17,7 @@ pub type Shape = band(Band) | diagonals(Diagonals) | skyline(Skyline)
 // Returns the smallest shape of this layout that has all of the positions.
 pub fn Shape.covering(layout: Layout, size: Side, positions: [Position]) -> Shape {
   proved require are_inside(size, positions)
-  claim result.layout() == layout and result.covers(size, positions)
+  claim result.layout() == layout and result.covers(size, positions) and result.hugs(positions)
 
   match layout {
     :band => :band(Band.covering(size, positions))
@@ -36,9 +36,17 @@ pub fn Shape.cheapest(size: Side, positions: [Position]) -> Shape {
     result.price().slots() <= Shape.covering(layout, size, positions).price().slots()
   }
 
+  // Nobody could do better by hand.
+  claim every other: Shape {
+    if other.covers(size, positions) { result.price().slots() <= other.price().slots() }
+  }
+
   band = Shape.covering(:band, size, positions)
   diagonals = Shape.covering(:diagonals, size, positions)
   skyline = Shape.covering(:skyline, size, positions)
+  proof band.is_smallest(positions)
+  proof diagonals.is_smallest(positions)
+  proof skyline.is_smallest(positions)
   cheaper(cheaper(band, diagonals), skyline)
 }
 
@@ -80,4 +88,28 @@ pub spec fn Shape.stores(self, row: Int, column: Int) -> Bool {
 
 pub spec fn Shape.covers(self, size: Int, positions: [Position]) -> Bool {
   @size() == size and every at in positions { @stores(at.row, at.column) }
+}
+
+// The shape reaches no further than the positions make it.
+pub spec fn Shape.hugs(self, positions: [Position]) -> Bool {
+  match self {
+    :band(band) => band.hugs(positions)
+    :diagonals(diagonals) => diagonals.hugs(positions)
+    :skyline(skyline) => skyline.hugs(positions)
+  }
+}
+
+proof fn Shape.is_smallest(self, positions: [Position]) {
+  require @hugs(positions)
+  claim every other: Shape {
+    if other.layout() == @layout() and other.covers(@size(), positions) {
+      @price().slots() <= other.price().slots()
+    }
+  } by {
+    if other.covers(@size(), positions) {
+      if self is :band(a) and other is :band(b) { a.is_smallest(positions, b) }
+      if self is :diagonals(a) and other is :diagonals(b) { a.is_smallest(positions, b) }
+      if self is :skyline(a) and other is :skyline(b) { a.is_smallest(positions, b) }
+    }
+  }
 }

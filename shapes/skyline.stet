@@ -33,7 +33,7 @@ pub fn Skyline.covering(size: Side, positions: [Position]) -> Skyline {
   proved require are_inside(size, positions)
   claim result.bounds.size == size
   claim every at in positions { result.stores(at.row, at.column) }
-  claim every row, first in result.firsts { is_tight(positions, row, first, result.end(row)) }
+  claim result.hugs(positions)
 
   (firsts, ends) = extents_of(size, positions)
   var starts: List<Start> = [0]
@@ -48,7 +48,7 @@ pub fn Skyline.covering(size: Side, positions: [Position]) -> Skyline {
 }
 
 // A row is empty, or else begins and ends with one of the positions.
-pub spec fn is_tight(positions: [Position], row: Int, first: Int, end: Int) -> Bool {
+spec fn is_tight(positions: [Position], row: Int, first: Int, end: Int) -> Bool {
   first == end
     or (first < end and has_cell(positions, row, first) and has_cell(positions, row, end - 1))
 }
@@ -105,4 +105,17 @@ pub fn Skyline.slot(self, row: Int, column: Int) -> Int? {
 pub proof fn Skyline.shares_no_slot(self, a: Position, b: Position) {
   require a != b, @stores(a.row, a.column)
   claim @slot(a.row, a.column) != @slot(b.row, b.column)
+}
+
+pub spec fn Skyline.hugs(self, positions: [Position]) -> Bool {
+  every row, first in @firsts { is_tight(positions, row, first, @end(row)) }
+}
+
+pub proof fn Skyline.is_smallest(self, positions: [Position], other: Skyline) {
+  require @hugs(positions), other.bounds.size == @bounds.size
+  require every at in positions { other.stores(at.row, at.column) }
+  claim @value_slots() <= other.value_slots()
+
+  prove every row, first in @firsts { @end(row) - first <= other.end(row) - other.firsts[row] }
+  prove every row in 0..=@bounds.size { @starts[row] <= other.starts[row] }
 }
