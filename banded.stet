@@ -7,9 +7,11 @@ import ./pattern
 import ./position
 import ./problem
 import ./shapes/shape
+import ./storage
 
 pub type Side = position.Side
 
+pub type Table<T: Copy + Owned> = storage.Table<T>
 pub type Position = position.Position
 pub type Pattern = pattern.Pattern
 pub type Layout = shape.Layout

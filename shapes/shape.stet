@@ -1,6 +1,6 @@
 // The three layouts behind one interface. A shape says which cells are stored and in which slots,
 // and holds no values.
-import ../position { Position, Side, are_inside }
+import ../position { Position, Side, are_inside, is_inside }
 import ./band { Band }
 import ./diagonals { Diagonals }
 import ./skyline { Skyline }
@@ -13,6 +13,19 @@ pub data Price { values: Int, index: Int }
 pub fn Price.slots(self) -> Int { @values + @index }
 
 pub type Shape = band(Band) | diagonals(Diagonals) | skyline(Skyline)
+
+// Returns a shape for the positions, in the layout that's named, or else in the cheapest.
+pub fn Shape.choose(layout: Layout?, size: Side, positions: [Position]) -> Shape {
+  proved require are_inside(size, positions)
+  claim result.covers(size, positions)
+  claim if layout is some(named) { result.layout() == named } else { result.is_cheapest(positions) }
+
+  if layout is some(named) {
+    Shape.covering(named, size, positions)
+  } else {
+    Shape.cheapest(size, positions)
+  }
+}
 
 // Returns the smallest shape of this layout that has all of the positions.
 pub fn Shape.covering(layout: Layout, size: Side, positions: [Position]) -> Shape {
@@ -36,10 +49,7 @@ pub fn Shape.cheapest(size: Side, positions: [Position]) -> Shape {
     result.price().slots() <= Shape.covering(layout, size, positions).price().slots()
   }
 
-  // Nobody could do better by hand.
-  claim every other: Shape {
-    if other.covers(size, positions) { result.price().slots() <= other.price().slots() }
-  }
+  claim result.is_cheapest(positions)
 
   band = Shape.covering(:band, size, positions)
   diagonals = Shape.covering(:diagonals, size, positions)
@@ -78,6 +88,33 @@ pub fn Shape.price(self) -> Price {
   }
 }
 
+// Returns where a cell's value is kept, or none if it's outside the shape.
+pub fn Shape.slot(self, row: Int, column: Int) -> Int? {
+  claim (result is not none) == @stores(row, column)
+  claim if result is some(slot) {
+    0 <= slot < @price().values and is_inside(@size(), row, column)
+  }
+
+  match self {
+    :band(band) => band.slot(row, column)
+    :diagonals(diagonals) => diagonals.slot(row, column)
+    :skyline(skyline) => skyline.slot(row, column)
+  }
+}
+
+pub proof fn Shape.shares_no_slot(self, a: Position) {
+  require @stores(a.row, a.column)
+  claim every b: Position { b == a or @slot(b.row, b.column) != @slot(a.row, a.column) } by {
+    if a != b {
+      match self {
+        :band(band) => band.shares_no_slot(a, b)
+        :diagonals(diagonals) => diagonals.shares_no_slot(a, b)
+        :skyline(skyline) => skyline.shares_no_slot(a, b)
+      }
+    }
+  }
+}
+
 pub spec fn Shape.stores(self, row: Int, column: Int) -> Bool {
   match self {
     :band(band) => band.stores(row, column)
@@ -88,6 +125,13 @@ pub spec fn Shape.stores(self, row: Int, column: Int) -> Bool {
 
 pub spec fn Shape.covers(self, size: Int, positions: [Position]) -> Bool {
   @size() == size and every at in positions { @stores(at.row, at.column) }
+}
+
+// Nobody could do better by hand, in any of the layouts.
+pub spec fn Shape.is_cheapest(self, positions: [Position]) -> Bool {
+  every other: Shape {
+    if other.covers(@size(), positions) { @price().slots() <= other.price().slots() }
+  }
 }
 
 // The shape reaches no further than the positions make it.

@@ -1,0 +1,131 @@
+// A table's values, and how they're read and written.
+import bitset { BitSet }
+import ./pattern { Pattern }
+import ./position { Position, Side, has_cell, is_inside }
+import ./problem { Problem }
+import ./shapes/shape { Layout, Price, Shape }
+
+// A square table. Its entries are the positions that were supplied or written to, and every other
+// cell holds the background. The shape may store some of those too, as padding.
+pub type Table<T: Copy + Owned> {
+  pub readonly background: T,
+  shape: Shape,
+  values: List<T>,
+  occupied: BitSet,  // The slots that hold an entry.
+}
+  claim @values.size == @shape.price().values
+
+  // Padding holds the background, so that reading and multiplying needn't ask what's an entry.
+  claim every slot, value in @values { @occupied.has(slot) or identical(value, @background) }
+
+// Builds a table with an entry at each of the pattern's positions, all holding the background. It
+// takes the cheapest layout, unless one is named.
+pub fn Table.new(pattern: Pattern, background: T, layout: Layout? = none) -> Table<T>
+    fails Problem {
+  spec shape = Shape.choose(layout, pattern.size, pattern.positions)
+  claim fails == (shape.price().values > 1 << 48)
+  claim if succeeds {
+    result.size() == pattern.size
+      and result.layout() == (layout else pattern.cheapest())
+      and result.price() == pattern.price(result.layout())
+      and identical(result.background, background)
+  }
+
+  claim if succeeds {
+    every at: Position {
+      result.has(at.row, at.column) == has_cell(pattern.positions, at.row, at.column)
+        and identical(result.get(at.row, at.column), background)
+    }
+  }
+
+  var table = Table.blank(Shape.choose(layout, pattern.size, pattern.positions), background)
+  table.fill(pattern.positions, _ => background)
+  table
+}
+
+// Returns a table with no entries.
+fn Table.blank(take shape: Shape, background: T) -> Table<T> fails Problem {
+  count = shape.price().values
+  if count > Size.max_items() { fail :too_large(count) }
+  Table { background, shape, values: List.filled(count, background), occupied: BitSet.new() }
+}
+
+// Makes an entry at each of the positions.
+fn Table.fill(edit self, positions: [Position], value_at: fn(Position) -> T) {
+  proved require @shape.covers(@size(), positions)
+  claim identical(@shape, old @shape) and identical(@background, old @background)
+  claim every at: Position {
+    if has_cell(positions, at.row, at.column) {
+      @holds(at, value_at(at))
+    } else {
+      @agrees(old self, at)
+    }
+  }
+
+  for done, next in positions {
+    invariant identical(@shape, old @shape) and identical(@background, old @background)
+    invariant every at: Position {
+      if has_cell(positions[..done], at.row, at.column) {
+        @holds(at, value_at(at))
+      } else {
+        @agrees(old self, at)
+      }
+    }
+
+    @set(next.row, next.column, value_at(next)) catch _ { never }
+  }
+}
+
+// The number of rows, which is also the number of columns.
+pub fn Table.size(self) -> Side { @shape.size() }
+
+pub fn Table.layout(self) -> Layout { @shape.layout() }
+
+// The slots that the table takes.
+pub fn Table.price(self) -> Price { @shape.price() }
+
+// Says whether a cell is inside the stored shape, so that `set` would accept it.
+pub fn Table.stores(self, row: Int, column: Int) -> Bool { @shape.slot(row, column) is not none }
+
+// Says whether a cell is an entry.
+pub fn Table.has(self, row: Int, column: Int) -> Bool {
+  @shape.slot(row, column) is some(slot) and @occupied.has(slot)
+}
+
+// Returns a cell's value. That's the background outside the stored shape, even past the table's
+// edge.
+pub fn Table.get(self, row: Int, column: Int) -> T {
+  claim if not @stores(row, column) or not @has(row, column) { identical(result, @background) }
+
+  if @shape.slot(row, column) is some(slot) { @values[slot] } else { @background }
+}
+
+// Writes to a cell inside the stored shape, which makes it an entry. Any other cell is refused.
+pub fn Table.set(edit self, row: Int, column: Int, take value: T) fails Problem {
+  spec target = Position { row, column }
+  claim succeeds == (old self).stores(row, column)
+  claim if succeeds { @holds(target, old value) } else { identical(self, old self) }
+  claim every at: Position { at == target or @agrees(old self, at) }
+  claim identical(@shape, old @shape) and identical(@background, old @background)
+
+  slot = @shape.slot(row, column) else {
+    at = Position { row, column }
+    if is_inside(@size(), row, column) { fail :outside_shape(at) }
+    fail :outside_table(at)
+  }
+
+  proof @shape.shares_no_slot(target)
+  @values[slot] = value
+  @occupied.add(slot)
+}
+
+// The cell is an entry, with this value.
+pub spec fn Table.holds(self, at: Position, value: T) -> Bool {
+  @has(at.row, at.column) and identical(@get(at.row, at.column), value)
+}
+
+// The cell has the same value in both tables, and is an entry in both or in neither.
+pub spec fn Table.agrees(self, other: Table<T>, at: Position) -> Bool {
+  @has(at.row, at.column) == other.has(at.row, at.column)
+    and identical(@get(at.row, at.column), other.get(at.row, at.column))
+}
