@@ -12,6 +12,8 @@ import ./storage
 pub type Side = position.Side
 
 pub type Table<T: Copy + Owned> = storage.Table<T>
+pub type Walk<T: Copy + Owned> = storage.Walk<T>
+pub type Entry<T> = storage.Entry<T>
 pub type Position = position.Position
 pub type Pattern = pattern.Pattern
 pub type Layout = shape.Layout

@@ -13,6 +13,16 @@ pub type Offset = Int where -max_size <= it <= max_size
 // Rows and columns count from 0.
 pub data Position { row: Int, column: Int }
 
+// A row or a column. A step along a row is a column, and a step along a column is a row.
+pub type Line = row(Int) | column(Int)
+
+pub fn Line.at(self, step: Int) -> Position {
+  match self {
+    :row(row) => Position { row, column: step }
+    :column(column) => Position { row: step, column }
+  }
+}
+
 pub fn is_inside(size: Side, row: Int, column: Int) -> Bool {
   0 <= row < size and 0 <= column < size
 }

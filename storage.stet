@@ -1,7 +1,9 @@
 // A table's values, and how they're read and written.
+part walks
+
 import bitset { BitSet }
 import ./pattern { Pattern }
-import ./position { Position, Side, has_cell, is_inside }
+import ./position { Line, Position, Side, has_cell, is_inside }
 import ./problem { Problem }
 import ./shapes/shape { Layout, Price, Shape }
 

@@ -42,6 +42,18 @@ pub fn Band.slot(self, row: Int, column: Int) -> Int? {
   if 0 <= across < @width { row * @width + across } else { none }
 }
 
+// Returns the first stored column of a row, from `column` on.
+pub fn Band.next_in_row(self, row: Side, column: Side) -> Int? {
+  next = max(column, row + @lowest)
+  if next < min(@size, row + @lowest + @width) { next } else { none }
+}
+
+// Returns the first stored row of a column, from `row` on.
+pub fn Band.next_in_column(self, row: Side, column: Side) -> Int? {
+  next = max(row, column - @lowest - @width + 1)
+  if next < min(@size, column - @lowest + 1) { next } else { none }
+}
+
 pub proof fn Band.shares_no_slot(self, a: Position, b: Position) {
   require a != b, @stores(a.row, a.column)
   claim @slot(a.row, a.column) != @slot(b.row, b.column)

@@ -94,8 +94,20 @@ pub fn Diagonals.slot(self, row: Int, column: Int) -> Int? {
   if diagonal.offset == column - row { diagonal.start + min(row, column) } else { none }
 }
 
+// Returns the first stored column of a row, from `column` on.
+pub fn Diagonals.next_in_row(self, row: Side, column: Side) -> Int? {
+  diagonal = try @list.get(@count_below(column - row))
+  if row + diagonal.offset < @size { row + diagonal.offset } else { none }
+}
+
+// Returns the first stored row of a column, from `row` on.
+pub fn Diagonals.next_in_column(self, row: Side, column: Side) -> Int? {
+  diagonal = try @list.get(@count_below(column - row + 1) - 1)
+  if column - diagonal.offset < @size { column - diagonal.offset } else { none }
+}
+
 // Returns how many of the diagonals are lower than `offset`, by a binary search.
-pub fn Diagonals.count_below(self, offset: Int) -> Int {
+fn Diagonals.count_below(self, offset: Int) -> Int {
   claim 0 <= result <= @list.size
   claim every i, diagonal in @list { (i < result) == (diagonal.offset < offset) }
 

@@ -1,6 +1,6 @@
 // The three layouts behind one interface. A shape says which cells are stored and in which slots,
 // and holds no values.
-import ../position { Position, Side, are_inside, is_inside }
+import ../position { Line, Position, Side, are_inside, is_inside }
 import ./band { Band }
 import ./diagonals { Diagonals }
 import ./skyline { Skyline }
@@ -99,6 +99,28 @@ pub fn Shape.slot(self, row: Int, column: Int) -> Int? {
     :band(band) => band.slot(row, column)
     :diagonals(diagonals) => diagonals.slot(row, column)
     :skyline(skyline) => skyline.slot(row, column)
+  }
+}
+
+// Returns the first step along a line that's stored, from `step` on.
+pub fn Shape.next_stored(self, line: Line, step: Side) -> Int? {
+  claim if result is some(next) {
+    step <= next < @size() and @stores(line.at(next).row, line.at(next).column)
+  }
+
+  claim every skipped in step..(result else @size()) {
+    not @stores(line.at(skipped).row, line.at(skipped).column)
+  }
+
+  Position { row, column } = line.at(step)
+  if not is_inside(@size(), row, column) { return none }
+  match (self, line) {
+    (:band(band), :row(_)) => band.next_in_row(row, column)
+    (:band(band), :column(_)) => band.next_in_column(row, column)
+    (:diagonals(diagonals), :row(_)) => diagonals.next_in_row(row, column)
+    (:diagonals(diagonals), :column(_)) => diagonals.next_in_column(row, column)
+    (:skyline(skyline), :row(_)) => skyline.next_in_row(row, column)
+    (:skyline(skyline), :column(_)) => skyline.next_in_column(row, column)
   }
 }
 

@@ -102,6 +102,28 @@ pub fn Skyline.slot(self, row: Int, column: Int) -> Int? {
   if @firsts[row] <= column < @end(row) { @starts[row] + column - @firsts[row] } else { none }
 }
 
+// Returns the first stored column of a row, from `column` on.
+pub fn Skyline.next_in_row(self, row: Side, column: Side) -> Int? {
+  require row < @bounds.size
+
+  next = max(column, @firsts[row])
+  if next < @end(row) { next } else { none }
+}
+
+// Returns the first stored row of a column, from `row` on. There's no index of columns, so this
+// asks each row that `bounds` says could reach it.
+pub fn Skyline.next_in_column(self, row: Side, column: Side) -> Int? {
+  claim if result is some(next) { row <= next and @stores(next, column) }
+  claim every later in row..(result else @bounds.size) { not @stores(later, column) }
+
+  first = try @bounds.next_in_column(row, column)
+  for next in first..min(@bounds.size, column - @bounds.lowest + 1) {
+    if @firsts[next] <= column < @end(next) { return next }
+  }
+
+  none
+}
+
 pub proof fn Skyline.shares_no_slot(self, a: Position, b: Position) {
   require a != b, @stores(a.row, a.column)
   claim @slot(a.row, a.column) != @slot(b.row, b.column)

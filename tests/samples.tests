@@ -1,5 +1,5 @@
-// Patterns that several of the tests use.
-import banded { Pattern, Position }
+// Patterns and tables that several of the tests use.
+import banded { Layout, Pattern, Position, Table }
 
 pub fn at(row: Int, column: Int) -> Position { Position { row, column } }
 
@@ -22,6 +22,16 @@ pub fn ring(size: Int) -> Pattern {
 
 // The main diagonal, and a full last row.
 pub fn hub(size: Int) -> Pattern { pattern_where(size, (r, c) => r == c or r == size - 1) }
+
+// Each entry's value is a 1, its row and its column, as in 132. The background is 0.
+pub fn numbered(pattern: Pattern, layout: Layout? = none) -> Table<Int> {
+  var table = Table(pattern, 0, layout)
+  for cell in pattern.positions {
+    table.set(cell.row, cell.column, 100 + 10 * cell.row + cell.column)
+  }
+
+  table
+}
 
 // A generated pattern, small enough that its positions often share a row or a diagonal.
 pub data Sketch { size: SmallSize, picks: List<(u8, u8)> }

@@ -1,0 +1,57 @@
+// Walks along a table's rows and columns.
+part of storage
+
+pub data Entry<T> { row: Int, column: Int, value: T }
+
+// The entries of one row or column that haven't been visited yet, which are those from `step` on.
+pub type Walk<T: Copy + Owned> { table: read Table<T>, line: Line, step: Side }
+
+// Walks a row's entries from left to right. It skips padding, so it's the same in every layout. A
+// row that's outside the table has no entries.
+pub fn Table.row(self, row: Int) -> Walk<T> {
+  claim identical(result.table, self) and result.line == :row(row) and result.step == 0
+
+  Walk { table: self, line: :row(row), step: 0 }
+}
+
+// Walks a column's entries from top to bottom, as `row` does for a row.
+pub fn Table.column(self, column: Int) -> Walk<T> {
+  claim identical(result.table, self) and result.line == :column(column) and result.step == 0
+
+  Walk { table: self, line: :column(column), step: 0 }
+}
+
+pub Walk<T: Copy + Owned> is Iterator {
+  fn next(edit self) -> Entry<T>? {
+    claim identical(@table, old @table) and @line == old @line
+
+    // It returns the first entry that's left, and moves just past it.
+    claim if result is some(entry) {
+      at = @line.at(@step - 1)
+      old @step < @step
+        and (entry.row, entry.column) == (at.row, at.column)
+        and @table.holds(at, entry.value)
+        and @table.has_none(@line, old @step, @step - 1)
+    } else {
+      @table.has_none(@line, old @step, @table.size())
+    }
+
+    while @table.shape.next_stored(@line, @step) is some(step) {
+      invariant identical(@table, old @table) and @line == old @line
+      invariant old @step <= @step and @table.has_none(@line, old @step, @step)
+      decreases @table.size() - @step
+
+      @step = step + 1
+      Position { row, column } = @line.at(step)
+      slot = @table.shape.slot(row, column) else never
+      if @table.occupied.has(slot) { return Entry { row, column, value: @table.values[slot] } }
+    }
+
+    none
+  }
+}
+
+// A line has no entry from the step `from` up to `to`.
+spec fn Table.has_none(self, line: Line, from: Int, to: Int) -> Bool {
+  every step in from..to { not @has(line.at(step).row, line.at(step).column) }
+}
