@@ -31,3 +31,8 @@ pub fn Pattern.cheapest(self) -> Layout {
 
   Shape.cheapest(@size, @positions).layout()
 }
+
+// The layout that's named, or else the cheapest, needs more values than a list can hold.
+pub spec fn Pattern.is_too_large(self, layout: Layout?) -> Bool {
+  @price(layout else @cheapest()).values > 1 << 48
+}

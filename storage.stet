@@ -1,5 +1,5 @@
 // A table's values, and how they're read and written.
-part walks
+part reshaping, walks
 
 import bitset { BitSet }
 import ./pattern { Pattern }
@@ -24,15 +24,8 @@ pub type Table<T: Copy + Owned> {
 // takes the cheapest layout, unless one is named.
 pub fn Table.new(pattern: Pattern, background: T, layout: Layout? = none) -> Table<T>
     fails Problem {
-  spec shape = Shape.choose(layout, pattern.size, pattern.positions)
-  claim fails == (shape.price().values > 1 << 48)
-  claim if succeeds {
-    result.size() == pattern.size
-      and result.layout() == (layout else pattern.cheapest())
-      and result.price() == pattern.price(result.layout())
-      and identical(result.background, background)
-  }
-
+  claim fails == pattern.is_too_large(layout)
+  claim if succeeds { result.is_built_for(pattern, layout, background) }
   claim if succeeds {
     every at: Position {
       result.has(at.row, at.column) == has_cell(pattern.positions, at.row, at.column)
@@ -40,8 +33,30 @@ pub fn Table.new(pattern: Pattern, background: T, layout: Layout? = none) -> Tab
     }
   }
 
+  Table.build(pattern, layout, background, _ => background)
+}
+
+// Builds a table whose entries are the pattern's positions, with the values that `value_at` gives.
+fn Table.build(
+  pattern: Pattern,
+  layout: Layout?,
+  background: T,
+  value_at: fn(Position) -> T,
+) -> Table<T> fails Problem {
+  claim fails == pattern.is_too_large(layout)
+  claim if succeeds { result.is_built_for(pattern, layout, background) }
+  claim if succeeds {
+    every at: Position {
+      if has_cell(pattern.positions, at.row, at.column) {
+        result.holds(at, value_at(at))
+      } else {
+        not result.has(at.row, at.column)
+      }
+    }
+  }
+
   var table = Table.blank(Shape.choose(layout, pattern.size, pattern.positions), background)
-  table.fill(pattern.positions, _ => background)
+  table.fill(pattern.positions, value_at)
   table
 }
 
@@ -130,4 +145,13 @@ pub spec fn Table.holds(self, at: Position, value: T) -> Bool {
 pub spec fn Table.agrees(self, other: Table<T>, at: Position) -> Bool {
   @has(at.row, at.column) == other.has(at.row, at.column)
     and identical(@get(at.row, at.column), other.get(at.row, at.column))
+}
+
+// The table has the layout that was named, or else the cheapest, at the price that the pattern
+// gives.
+pub spec fn Table.is_built_for(self, pattern: Pattern, layout: Layout?, background: T) -> Bool {
+  @size() == pattern.size
+    and @layout() == (layout else pattern.cheapest())
+    and @price() == pattern.price(@layout())
+    and identical(@background, background)
 }
