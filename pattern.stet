@@ -1,5 +1,5 @@
 // The occupied positions of a table, and what each layout would take to store them.
-import ./position { Position, Side, are_inside, is_inside }
+import ./position { Position, Side, are_inside, has_cell, is_inside }
 import ./problem { Problem }
 import ./shapes/shape { Layout, Price, Shape }
 
@@ -30,6 +30,19 @@ pub fn Pattern.cheapest(self) -> Layout {
   claim every layout: Layout { @price(result).slots() <= @price(layout).slots() }
 
   Shape.cheapest(@size, @positions).layout()
+}
+
+// Returns the pattern with its rows and columns swapped.
+pub fn Pattern.transposed(self) -> Pattern {
+  claim result.size == @size
+  claim every at: Position {
+    has_cell(result.positions, at.row, at.column) == has_cell(@positions, at.column, at.row)
+  }
+
+  Pattern {
+    size: @size,
+    positions: @positions.map(at => Position { row: at.column, column: at.row }),
+  }
 }
 
 // The layout that's named, or else the cheapest, needs more values than a list can hold.
