@@ -45,6 +45,16 @@ pub fn Pattern.transposed(self) -> Pattern {
   }
 }
 
+// Returns the pattern with more positions.
+pub fn Pattern.plus(self, more: [Position]) -> Pattern fails Problem {
+  claim succeeds == are_inside(@size, more)
+  claim if succeeds {
+    result.size == @size and result.positions == @positions + more
+  }
+
+  Pattern(@size, @positions + more)
+}
+
 // The layout that's named, or else the cheapest, needs more values than a list can hold.
 pub spec fn Pattern.is_too_large(self, layout: Layout?) -> Bool {
   @price(layout else @cheapest()).values > 1 << 48

@@ -40,3 +40,45 @@ pub fn Table.transposed(self, layout: Layout? = none) -> Table<T> fails Problem 
 
   Table.build(@pattern().transposed(), layout, @background, at => @get(at.column, at.row))
 }
+
+// Makes each of the positions an entry, holding the background if it wasn't one. The table is
+// rebuilt in the layout that's named, or else in the cheapest for all of its entries. A rebuild
+// copies every entry, so pass all of the new positions at once.
+pub fn Table.widen(edit self, positions: [Position], layout: Layout? = none) fails Problem {
+  spec wider = (old self).pattern().plus(positions)
+  claim succeeds == (are_inside((old self).size(), positions) and not wider.is_too_large(layout))
+  claim if succeeds {
+    @is_built_for(wider, layout, old @background)
+  } else {
+    identical(self, old self)
+  }
+
+  claim if succeeds {
+    every at: Position {
+      if has_cell(positions, at.row, at.column) {
+        @holds(at, (old self).get(at.row, at.column))
+      } else {
+        @agrees(old self, at)
+      }
+    }
+  }
+
+  self = Table.build(@pattern().plus(positions), layout, @background, at => @get(at.row, at.column))
+}
+
+// Writes to any cell of the table. If it's outside the stored shape, this first widens the table to
+// it, and `layout` is as for `widen`.
+pub fn Table.set_widening(edit self, row: Int, column: Int, take value: T, layout: Layout? = none)
+    fails Problem {
+  spec target = Position { row, column }
+  claim succeeds
+    == ((old self).stores(row, column)
+      or (is_inside((old self).size(), row, column)
+        and not (old self).pattern().plus([target]).is_too_large(layout)))
+  claim if succeeds { @holds(target, old value) } else { identical(self, old self) }
+  claim every at: Position { at == target or @agrees(old self, at) }
+  claim @size() == (old self).size() and identical(@background, old @background)
+
+  if not @stores(row, column) { @widen([Position { row, column }], layout) }
+  @set(row, column, value)
+}

@@ -3,7 +3,7 @@ part reshaping, walks
 
 import bitset { BitSet }
 import ./pattern { Pattern }
-import ./position { Line, Position, Side, has_cell, is_inside }
+import ./position { Line, Position, Side, are_inside, has_cell, is_inside }
 import ./problem { Problem }
 import ./shapes/shape { Layout, Price, Shape }
 
