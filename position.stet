@@ -23,6 +23,13 @@ pub fn Line.at(self, step: Int) -> Position {
   }
 }
 
+// `count` neighboring cells of a row, from the column `first`, in neighboring slots from `slot`.
+pub data Run { first: Side, count: Side, slot: Int }
+
+pub spec fn Run.is_within(self, size: Int, slots: Int) -> Bool {
+  @first + @count <= size and 0 <= @slot and @slot + @count <= slots
+}
+
 pub fn is_inside(size: Side, row: Int, column: Int) -> Bool {
   0 <= row < size and 0 <= column < size
 }

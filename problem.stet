@@ -5,6 +5,7 @@ pub type Problem =
   | bad_size(Int)
   | outside_table(Position)
   | outside_shape(Position)  // The cell is in the table, and widening would make room for it.
+  | wrong_length(Int)  // A vector has this many items, and not one for each column.
   | too_large(Int)  // The layout needs this many values, which is more than a list can hold.
 
 pub Problem is Shown {
@@ -13,6 +14,7 @@ pub Problem is Shown {
       :bad_size(size) => "a table has from 0 to {max_size} rows, and can't have {size}"
       :outside_table(at) => "row {at.row}, column {at.column} is outside the table"
       :outside_shape(at) => "row {at.row}, column {at.column} is outside the stored shape"
+      :wrong_length(length) => "a vector of {length} items doesn't have one for each column"
       :too_large(values) => "the layout needs {values} values, which is more than a list can hold"
     }
   }

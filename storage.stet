@@ -1,10 +1,12 @@
 // A table's values, and how they're read and written.
-part reshaping, walks
+part products, reshaping, walks
 
 import bitset { BitSet }
 import ./pattern { Pattern }
-import ./position { Line, Position, Side, are_inside, has_cell, is_inside }
+import ./position { Line, Position, Run, Side, are_inside, has_cell, is_inside }
 import ./problem { Problem }
+import ./range_sums { RangeSums }
+import ./shapes/diagonals { Diagonals }
 import ./shapes/shape { Layout, Price, Shape }
 
 // A square table. Its entries are the positions that were supplied or written to, and every other

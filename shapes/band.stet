@@ -1,6 +1,6 @@
 // A fixed-width band: each row has one slot for each of a run of neighboring diagonals. Rows follow
 // one another, and where the band overhangs the table's edge, its slots go unused.
-import ../position { Offset, Position, Side, are_inside, has_diagonal, is_inside, max_size }
+import ../position { Offset, Position, Run, Side, are_inside, has_diagonal, is_inside, max_size }
 
 type Width = Int where 0 <= it < 2 * max_size
 
@@ -52,6 +52,17 @@ pub fn Band.next_in_row(self, row: Side, column: Side) -> Int? {
 pub fn Band.next_in_column(self, row: Side, column: Side) -> Int? {
   next = max(row, column - @lowest - @width + 1)
   if next < min(@size, column - @lowest + 1) { next } else { none }
+}
+
+// Returns the columns that a row stores.
+pub fn Band.run(self, row: Side) -> Run {
+  require row < @size
+  claim result.is_within(@size, @value_slots())
+
+  first = max(0, row + @lowest)
+  end = min(@size, row + @lowest + @width)
+  if first >= end { return Run { first: 0, count: 0, slot: 0 } }
+  Run { first, count: end - first, slot: row * @width + first - row - @lowest }
 }
 
 pub proof fn Band.shares_no_slot(self, a: Position, b: Position) {

@@ -1,5 +1,5 @@
 // A skyline: each row is stored from its first entry to its last, and rows follow one another.
-import ../position { Position, Side, are_inside, has_cell, is_inside }
+import ../position { Position, Run, Side, are_inside, has_cell, is_inside }
 import ./band { Band }
 
 type Start = Int where 0 <= it <= 1 << 62
@@ -122,6 +122,14 @@ pub fn Skyline.next_in_column(self, row: Side, column: Side) -> Int? {
   }
 
   none
+}
+
+// Returns the columns that a row stores.
+pub fn Skyline.run(self, row: Side) -> Run {
+  require row < @bounds.size
+  claim result.is_within(@bounds.size, @value_slots())
+
+  Run { first: @firsts[row], count: @starts[row + 1] - @starts[row], slot: @starts[row] }
 }
 
 pub proof fn Skyline.shares_no_slot(self, a: Position, b: Position) {
