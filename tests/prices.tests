@@ -41,6 +41,9 @@ test "a size or a position that no table has is refused" {
 test "a refusal says what was wrong" {
   expect "{Problem.bad_size(-1)}" == "a table has from 0 to 2147483648 rows, and can't have -1"
   expect "{Problem.outside_table(at(3, 0))}" == "row 3, column 0 is outside the table"
+  expect "{Problem.outside_shape(at(0, 2))}" == "row 0, column 2 is outside the stored shape"
+  expect "{Problem.wrong_length(3)}" == "a vector of 3 items doesn't have one for each column"
+  expect "{Problem.too_large(1 << 50)}".contains("needs 1125899906842624 values")
 }
 
 // Prices a layout by counting cells, as README.md describes it.
