@@ -14,11 +14,28 @@ pub fn Table.row(self, row: Int) -> Walk<T> {
   Walk { table: self, line: :row(row), step: 0 }
 }
 
-// Walks a column's entries from top to bottom, as `row` does for a row.
+// Walks a column's entries from top to bottom, as `row` does for a row. A skyline has no index of
+// columns, so one long row makes each column slow to walk. To go through them all, use
+// `entries_by_column`.
 pub fn Table.column(self, column: Int) -> Walk<T> {
   claim identical(result.table, self) and result.line == :column(column) and result.step == 0
 
   Walk { table: self, line: :column(column), step: 0 }
+}
+
+// Returns every entry, row by row.
+pub fn Table.entries(self) -> List<Entry<T>> {
+  @pattern().positions
+    .map(at => Entry { row: at.row, column: at.column, value: @get(at.row, at.column) })
+}
+
+// Returns every entry, column by column.
+pub fn Table.entries_by_column(self) -> List<Entry<T>> {
+  var entries = @entries()
+
+  // This is stable, so each column's rows stay in order.
+  entries.sort_by_int(entry => entry.column)
+  entries
 }
 
 pub Walk<T: Copy + Owned> is Iterator {

@@ -40,6 +40,7 @@ fn measure(name: Str, pattern: Pattern) {
   timed("get every entry", () => pattern.positions.sum(at => table.get(at.row, at.column)))
   timed("walk every row", () => List.filled_by(size, i => table.row(i).count()).sum())
   timed("walk every column", () => List.filled_by(size, i => table.column(i).count()).sum())
+  timed("entries by column", () => table.entries_by_column().size)
   timed("multiply", () => table.multiply(vector).sum())
   timed("multiply, background 1", () => on_ones.multiply(vector).sum())
   timed("convert", () => table.converted().layout())

@@ -98,6 +98,9 @@ fn expect_same(table: Table<Int>, model: Model) {
     .map((cell, value) => Entry { row: cell.row, column: cell.column, value })
     .sorted_by(entry => (entry.row, entry.column))
 
+  expect table.entries() == entries
+  expect table.entries_by_column() == entries.sorted_by(entry => (entry.column, entry.row))
+
   vector = List.filled_by(model.size, i => 1 << (8 * i))
   product = table.multiply_with(vector, 0, (a, b) => a + b, (a, b) => a * b)
   for line in 0..model.size {

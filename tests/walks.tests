@@ -33,3 +33,9 @@ test "walks agree with a search of every cell" (sketch: Sketch, layout: Layout) 
     expect table.column(line).list() == entries.filter(entry => entry.column == line)
   }
 }
+
+test "all of the entries can be listed by row or by column" {
+  table = numbered(Pattern(3, [at(2, 0), at(0, 2), at(1, 1), at(0, 0)]), each(Layout.all))
+  expect table.entries().map(entry => entry.value) == [100, 102, 111, 120]
+  expect table.entries_by_column().map(entry => entry.value) == [100, 120, 111, 102]
+}
