@@ -21,12 +21,15 @@ pub fn Pattern.new(size: Int, take positions: List<Position>) -> Pattern fails P
 
 // Returns what a table of this pattern would take in a layout, without making room for its values.
 pub fn Pattern.price(self, layout: Layout) -> Price {
+  claim never panics
+
   Shape.covering(layout, @size, @positions).price()
 }
 
 // Returns the layout with the fewest slots, counting its index. A tie goes to the band, and then to
 // the diagonals.
 pub fn Pattern.cheapest(self) -> Layout {
+  claim never panics
   claim every layout: Layout { @price(result).slots() <= @price(layout).slots() }
 
   Shape.cheapest(@size, @positions).layout()

@@ -114,6 +114,7 @@ pub fn Table.has(self, row: Int, column: Int) -> Bool {
 // Returns a cell's value. That's the background outside the stored shape, even past the table's
 // edge.
 pub fn Table.get(self, row: Int, column: Int) -> T {
+  claim never panics
   claim if not @stores(row, column) or not @has(row, column) { identical(result, @background) }
 
   if @shape.slot(row, column) is some(slot) { @values[slot] } else { @background }
@@ -122,6 +123,7 @@ pub fn Table.get(self, row: Int, column: Int) -> T {
 // Writes to a cell inside the stored shape, which makes it an entry. Any other cell is refused.
 pub fn Table.set(edit self, row: Int, column: Int, take value: T) fails Problem {
   spec target = Position { row, column }
+  claim never panics
   claim succeeds == (old self).stores(row, column)
   claim if succeeds { @holds(target, old value) } else { identical(self, old self) }
   claim every at: Position { at == target or @agrees(old self, at) }

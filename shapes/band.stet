@@ -16,6 +16,8 @@ pub fn Band.covering(size: Side, positions: [Position]) -> Band {
   first = positions.first() else return Band { size, lowest: 0, width: 0 }
   var lowest = first.column - first.row, highest = lowest
   for at in positions {
+    invariant -size < lowest <= highest < size
+
     lowest = min(lowest, at.column - at.row)
     highest = max(highest, at.column - at.row)
   }

@@ -39,12 +39,32 @@ pub fn Diagonals.covering(size: Side, positions: [Position]) -> Diagonals {
   var list = List<Diagonal>(), start = 0
   for done, offset in offsets {
     invariant list.size == done and every i in 0..done { list[i].offset == offsets[i] }
+    invariant 0
+      <= 2 * start
+      <= if done == 0 { 0 } else { twice_cells_below(size, offsets[done - 1] + 1) }
 
+    prove if done > 0 {
+      twice_cells_below(size, offsets[done - 1] + 1) <= twice_cells_below(size, offset)
+    }
+
+    prove 0 <= twice_cells_below(size, offset) <= 2 * size * size
+    prove twice_cells_below(size, offset + 1)
+      == twice_cells_below(size, offset) + 2 * (size - offset.abs())
     list.push(Diagonal { offset, start })
     start += size - offset.abs()
   }
 
   Diagonals { size, list }
+}
+
+// Twice the number of cells on the diagonals below `offset`, which shows that a start can't
+// overflow.
+spec fn twice_cells_below(size: Int, offset: Int) -> Int {
+  if offset <= 0 {
+    (size + offset) * (size + offset - 1)
+  } else {
+    2 * size * size - (size - offset) * (size - offset + 1)
+  }
 }
 
 // Returns each diagonal that's in use once, from the lowest to the highest.
