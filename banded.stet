@@ -9,12 +9,11 @@ import ./problem
 import ./shapes/shape
 import ./storage
 
-pub type Side = position.Side
-
 pub type Table<T: Copy + Owned> = storage.Table<T>
 pub type Walk<T: Copy + Owned> = storage.Walk<T>
 pub type Entry<T> = storage.Entry<T>
 pub type Position = position.Position
+pub type Side = position.Side
 pub type Pattern = pattern.Pattern
 pub type Layout = shape.Layout
 pub type Price = shape.Price

@@ -72,3 +72,10 @@ pub Walk<T: Copy + Owned> is Iterator {
 spec fn Table.has_none(self, line: Line, from: Int, to: Int) -> Bool {
   every step in from..to { not @has(line.at(step).row, line.at(step).column) }
 }
+
+internal spec fn Walk.is_on(self, table: Table<T>, line: Line) -> Bool {
+  identical(@table, table) and @line == line
+}
+
+// The first step that the walk hasn't passed.
+internal spec fn Walk.place(self) -> Int { @step }

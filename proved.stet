@@ -1,0 +1,73 @@
+// Laws about several calls. This file is only here for its proofs, and users can't import it.
+import ./banded { Entry, Layout, Position, Table }
+
+pub fn convert_and_back(table: Table<F64>, layout: Layout) -> Table<F64> {
+  claim if succeeds { result.layout() == table.layout() }
+  claim if succeeds {
+    every at: Position { result.agrees(table, at) }
+  }
+
+  table.converted(layout).converted(table.layout())
+}
+
+pub fn transpose_twice(table: Table<F64>, layout: Layout?) -> Table<F64> {
+  claim if succeeds {
+    every at: Position { result.agrees(table, at) }
+  }
+
+  table.transposed(layout).transposed()
+}
+
+// Whether a write is accepted, widens the table or is refused, no other cell reads differently.
+pub fn write_then_read(
+  edit table: Table<F64>,
+  target: Position,
+  other: Position,
+  may_widen: Bool,
+) -> F64 {
+  require target != other
+  claim identical(result, (old table).get(other.row, other.column))
+
+  if may_widen {
+    table.set_widening(target.row, target.column, 1.0) catch _ {}
+  } else {
+    table.set(target.row, target.column, 1.0) catch _ {}
+  }
+
+  table.get(other.row, other.column)
+}
+
+// A whole walk gives each entry of its column once, in order, and nothing else.
+pub fn walk_column(table: Table<F64>, column: Int) -> List<Entry<F64>> {
+  claim every entry in result {
+    entry.column == column and table.holds(Position { row: entry.row, column }, entry.value)
+  }
+
+  claim every i in 1..result.size { result[i - 1].row < result[i].row }
+  claim every row: Int {
+    if table.has(row, column) {
+      any entry in result { entry.row == row }
+    }
+  }
+
+  var walk = table.column(column), entries = List<Entry<F64>>()
+  while walk.next() is some(entry) {
+    invariant walk.is_on(table, :column(column))
+    invariant every seen in entries {
+      seen.row < walk.place()
+        and seen.column == column
+        and table.holds(Position { row: seen.row, column }, seen.value)
+    }
+
+    invariant every i in 1..entries.size { entries[i - 1].row < entries[i].row }
+    invariant every row in 0..walk.place() {
+      if table.has(row, column) {
+        any seen in entries { seen.row == row }
+      }
+    }
+
+    entries.push(entry)
+  }
+
+  entries
+}
