@@ -53,11 +53,16 @@ pub fn Shape.cheapest(size: Side, positions: [Position]) -> Shape {
 
   band = Shape.covering(:band, size, positions)
   diagonals = Shape.covering(:diagonals, size, positions)
-  skyline = Shape.covering(:skyline, size, positions)
   proof band.is_smallest(positions)
   proof diagonals.is_smallest(positions)
+  best = cheaper(band, diagonals)
+
+  // Pricing a skyline takes memory for every row, which may be far more than the table will need.
+  if best.price().slots() <= Skyline.index_slots_for(size) { return best }
+
+  skyline = Shape.covering(:skyline, size, positions)
   proof skyline.is_smallest(positions)
-  cheaper(cheaper(band, diagonals), skyline)
+  cheaper(best, skyline)
 }
 
 fn cheaper(take preferred: Shape, take other: Shape) -> Shape {

@@ -80,7 +80,13 @@ fn extents_of(size: Side, positions: [Position]) -> (List<Side>, List<Side>) {
 
 pub fn Skyline.value_slots(self) -> Int { @starts[@bounds.size] }
 
-pub fn Skyline.index_slots(self) -> Int { @firsts.size + @starts.size + @bounds.index_slots() }
+pub fn Skyline.index_slots(self) -> Int {
+  claim result == @firsts.size + @starts.size + @bounds.index_slots()
+
+  Skyline.index_slots_for(@bounds.size)
+}
+
+pub fn Skyline.index_slots_for(size: Side) -> Int { 2 * size + 3 }
 
 // Returns the column after a row's last stored cell.
 pub fn Skyline.end(self, row: Int) -> Int {

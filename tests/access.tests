@@ -48,3 +48,10 @@ test "a layout that no list could hold is refused" {
   corners = Pattern(size, [at(0, size - 1), at(size - 1, 0)])
   expect Table(corners, 0, :band) fails :too_large(size * (2 * size - 1))
 }
+
+test "the largest table takes little memory if its layout does" {
+  size = 1 << 31
+  var table = Table(Pattern(size, [at(size - 1, 0)]), 0)
+  table.set(size - 1, 0, 5)
+  expect (table.get(size - 1, 0), table.get(0, size - 1), table.price().slots()) == (5, 0, 3)
+}
