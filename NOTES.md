@@ -2,7 +2,7 @@
 
 ## Open questions about the spec
 - **What is an entry?** Here it's a position that the user supplied or wrote to, whatever it holds. So a position that still holds the background value survives a conversion and can be written afterward. Telling entries from padding takes one bit beside each value, which is counted as part of its slot.
-- **May widening change the layout?** Here it may, since one far corner would turn a narrow band into a full table. A caller who wants to keep a layout names it.
+- **May widening change the layout?** Here it takes the cheapest layout for all of the entries, since one far corner would turn a narrow band into a full table. If that's another layout, a cell that was only padding may no longer be stored. A caller who wants to keep the layout, and with it every stored cell, names it.
 - **Does the background count in a product?** Here it does, as it would in a full table, so that the answer doesn't depend on the layout.
 
 ## Rules that must always hold
@@ -12,3 +12,11 @@
 4. Converting, transposing and widening never lose, change or invent an entry.
 5. A walk gives me each entry of its row or column once, in order.
 6. Multiplying by a vector gives what the full table would.
+
+## Other rules
+- A band needn't include the main diagonal, and one with no entries has no values.
+- A layout that's named isn't remembered, so the next rebuild takes the cheapest unless it's named again.
+- `set_widening` leaves the layout alone if the cell is already stored, even if it names another.
+- Writing the background to a cell makes it an entry like any other. Nothing removes an entry.
+- A row or a column that's outside the table is walked as empty.
+- An infinite or NaN item in a vector reaches every row of the product, as in a full table, since zero times either is NaN.
