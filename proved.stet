@@ -52,14 +52,12 @@ pub fn walk_column(table: Table<F64>, column: Int) -> List<Entry<F64>> {
 
   var walk = table.column(column), entries = List<Entry<F64>>()
   while walk.next() is some(entry) {
-    invariant walk.is_on(table, :column(column))
     invariant every seen in entries {
       seen.row < walk.place()
         and seen.column == column
         and table.holds(Position { row: seen.row, column }, seen.value)
     }
 
-    invariant every i in 1..entries.size { entries[i - 1].row < entries[i].row }
     invariant every row in 0..walk.place() {
       if table.has(row, column) {
         any seen in entries { seen.row == row }

@@ -81,16 +81,7 @@ fn Table.fill(edit self, positions: [Position], value_at: fn(Position) -> T) {
     }
   }
 
-  for done, next in positions {
-    invariant identical(@shape, old @shape) and identical(@background, old @background)
-    invariant every at: Position {
-      if has_cell(positions[..done], at.row, at.column) {
-        @holds(at, value_at(at))
-      } else {
-        @agrees(old self, at)
-      }
-    }
-
+  for next in positions {
     @set(next.row, next.column, value_at(next)) catch _ { never }
   }
 }

@@ -54,7 +54,6 @@ pub Walk<T: Copy + Owned> is Iterator {
     }
 
     while @table.shape.next_stored(@line, @step) is some(step) {
-      invariant identical(@table, old @table) and @line == old @line
       invariant old @step <= @step and @table.has_none(@line, old @step, @step)
       decreases @table.size() - @step
 
@@ -71,10 +70,6 @@ pub Walk<T: Copy + Owned> is Iterator {
 // A line has no entry from the step `from` up to `to`.
 spec fn Table.has_none(self, line: Line, from: Int, to: Int) -> Bool {
   every step in from..to { not @has(line.at(step).row, line.at(step).column) }
-}
-
-internal spec fn Walk.is_on(self, table: Table<T>, line: Line) -> Bool {
-  identical(@table, table) and @line == line
 }
 
 // The first step that the walk hasn't passed.

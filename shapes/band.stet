@@ -82,6 +82,4 @@ pub proof fn Band.is_smallest(self, positions: [Position], other: Band) {
   require @hugs(positions), other.size == @size
   require every at in positions { other.stores(at.row, at.column) }
   claim @value_slots() <= other.value_slots()
-
-  prove @width <= other.width
 }

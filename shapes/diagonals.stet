@@ -47,9 +47,6 @@ pub fn Diagonals.covering(size: Side, positions: [Position]) -> Diagonals {
       twice_cells_below(size, offsets[done - 1] + 1) <= twice_cells_below(size, offset)
     }
 
-    prove 0 <= twice_cells_below(size, offset) <= 2 * size * size
-    prove twice_cells_below(size, offset + 1)
-      == twice_cells_below(size, offset) + 2 * (size - offset.abs())
     list.push(Diagonal { offset, start })
     start += size - offset.abs()
   }

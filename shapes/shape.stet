@@ -145,7 +145,6 @@ pub fn Shape.cells_where(self, keep: fn(Int) -> Bool) -> List<Position> {
 
     var step: Side = 0
     while @next_stored(:row(row), step) is some(column) {
-      invariant every at in cells { @slot(at.row, at.column) is some(slot) and keep(slot) }
       invariant every at: Position {
         is_done = at.row < row or (at.row == row and at.column < step)
         if is_done and @slot(at.row, at.column) is some(slot) and keep(slot) { cells.has(at) }

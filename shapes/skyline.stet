@@ -38,7 +38,6 @@ pub fn Skyline.covering(size: Side, positions: [Position]) -> Skyline {
   (firsts, ends) = extents_of(size, positions)
   var starts: List<Start> = [0]
   for row in 0..size {
-    invariant are_rising(row, starts) and starts[row] <= row * (1 << 31)
     invariant every done in 0..row { starts[done + 1] - starts[done] == ends[done] - firsts[done] }
 
     starts.push(starts[row] + ends[row] - firsts[row])
@@ -61,9 +60,7 @@ fn extents_of(size: Side, positions: [Position]) -> (List<Side>, List<Side>) {
   claim every row in 0..size { is_tight(positions, row, result.0[row], result.1[row]) }
 
   var firsts = List.filled(size, Side(0)), ends = List.filled(size, Side(0))
-  for done, at in positions {
-    invariant firsts.size == size and ends.size == size
-    invariant every seen in positions[..done] { firsts[seen.row] <= seen.column < ends[seen.row] }
+  for at in positions {
     invariant every row in 0..size { is_tight(positions, row, firsts[row], ends[row]) }
 
     if firsts[at.row] == ends[at.row] {
@@ -152,6 +149,7 @@ pub proof fn Skyline.is_smallest(self, positions: [Position], other: Skyline) {
   require every at in positions { other.stores(at.row, at.column) }
   claim @value_slots() <= other.value_slots()
 
+  // No row is longer than the other's, so none starts later.
   prove every row, first in @firsts { @end(row) - first <= other.end(row) - other.firsts[row] }
   prove every row in 0..=@bounds.size { @starts[row] <= other.starts[row] }
 }
