@@ -81,7 +81,7 @@ Memory runs out long before that last limit. Entries that are scattered, or fill
 bench/main.stet times each call. With a million rows and five entries in each, one run took about 8 ms to multiply, 4 to 7 ms for each million reads, and 120 to 240 ms to rebuild. A background that isn't zero made multiplying take 250 to 450 ms.
 
 ## What's proved
-These hold for every size, pattern and layout. The proofs are checked for tables of Int and F64.
+These hold for every size, pattern and layout. The proofs are checked for tables of F64, and other types run the same code.
 - A write changes its own cell and no other. `set` accepts exactly the cells that are stored, and a write or a widening that's refused changes nothing.
 - A cell that's outside the stored shape, or isn't an entry, reads as the background.
 - A new table's entries are exactly the positions that were supplied.
