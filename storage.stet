@@ -149,4 +149,5 @@ pub spec fn Table.is_built_for(self, pattern: Pattern, layout: Layout?, backgrou
     and @layout() == (layout else pattern.cheapest())
     and @price() == pattern.price(@layout())
     and identical(@background, background)
+    and (layout is not none or @shape.is_cheapest(pattern.positions))
 }
