@@ -79,6 +79,13 @@ pub fn Table.set_widening(edit self, row: Int, column: Int, take value: T, layou
   claim every at: Position { at == target or @agrees(old self, at) }
   claim @size() == (old self).size() and identical(@background, old @background)
 
+  // It's rebuilt only if it has to be, and then just as `widen` would rebuild it.
+  claim if (old self).stores(row, column) {
+    identical(@shape, old @shape)
+  } else if succeeds {
+    @is_built_for((old self).pattern().plus([target]), layout, old @background)
+  }
+
   if not @stores(row, column) { @widen([Position { row, column }], layout) }
   @set(row, column, value)
 }
