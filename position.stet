@@ -38,6 +38,15 @@ pub spec fn are_inside(size: Int, positions: [Position]) -> Bool {
   every at in positions { 0 <= at.row < size and 0 <= at.column < size }
 }
 
+// The positions go row by row, and each row from left to right. So none is repeated.
+pub spec fn are_in_row_order(positions: [Position]) -> Bool {
+  every j in 0..positions.size {
+    every i in 0..j {
+      (positions[i].row, positions[i].column) < (positions[j].row, positions[j].column)
+    }
+  }
+}
+
 pub spec fn has_diagonal(positions: [Position], offset: Int) -> Bool {
   any at in positions { at.column - at.row == offset }
 }

@@ -3,7 +3,7 @@ part of storage
 
 // Returns the positions of the entries, row by row. Use it to price another layout.
 pub fn Table.pattern(self) -> Pattern {
-  claim result.size == @size()
+  claim result.size == @size() and are_in_row_order(result.positions)
   claim every at: Position {
     has_cell(result.positions, at.row, at.column) == @has(at.row, at.column)
   }

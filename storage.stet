@@ -3,7 +3,7 @@ part products, reshaping, walks
 
 import bitset { BitSet }
 import ./pattern { Pattern }
-import ./position { Line, Position, Run, Side, are_inside, has_cell, is_inside }
+import ./position { Line, Position, Run, Side, are_in_row_order, are_inside, has_cell, is_inside }
 import ./problem { Problem }
 import ./range_sums { RangeSums }
 import ./shapes/diagonals { Diagonals }

@@ -25,12 +25,26 @@ pub fn Table.column(self, column: Int) -> Walk<T> {
 
 // Returns every entry, row by row.
 pub fn Table.entries(self) -> List<Entry<T>> {
+  claim @is_listed_by(result)
+  claim every j in 0..result.size {
+    every i in 0..j {
+      (result[i].row, result[i].column) < (result[j].row, result[j].column)
+    }
+  }
+
   @pattern().positions
     .map(at => Entry { row: at.row, column: at.column, value: @get(at.row, at.column) })
 }
 
 // Returns every entry, column by column.
 pub fn Table.entries_by_column(self) -> List<Entry<T>> {
+  claim @is_listed_by(result)
+  claim every j in 0..result.size {
+    every i in 0..j {
+      (result[i].column, result[i].row) < (result[j].column, result[j].row)
+    }
+  }
+
   var entries = @entries()
 
   // This is stable, so each column's rows stay in order.
@@ -65,6 +79,18 @@ pub Walk<T: Copy + Owned> is Iterator {
 
     none
   }
+}
+
+// The list has each of the table's entries with its value, and nothing else.
+pub spec fn Table.is_listed_by(self, entries: [Entry<T>]) -> Bool {
+  (every entry in entries {
+    @holds(Position { row: entry.row, column: entry.column }, entry.value)
+  })
+    and every at: Position {
+      if @has(at.row, at.column) {
+        any entry in entries { entry.row == at.row and entry.column == at.column }
+      }
+    }
 }
 
 // A line has no entry from the step `from` up to `to`.

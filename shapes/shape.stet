@@ -1,6 +1,6 @@
 // The three layouts behind one interface. A shape says which cells are stored and in which slots,
 // and holds no values.
-import ../position { Line, Position, Side, are_inside, has_cell, is_inside }
+import ../position { Line, Position, Side, are_in_row_order, are_inside, has_cell, is_inside }
 import ./band { Band }
 import ./diagonals { Diagonals }
 import ./skyline { Skyline }
@@ -131,13 +131,14 @@ pub fn Shape.next_stored(self, line: Line, step: Side) -> Int? {
 
 // Returns the stored cells whose slots pass a test, row by row.
 pub fn Shape.cells_where(self, keep: fn(Int) -> Bool) -> List<Position> {
-  claim are_inside(@size(), result)
+  claim are_inside(@size(), result) and are_in_row_order(result)
   claim every at: Position {
     has_cell(result, at.row, at.column) == (@slot(at.row, at.column) is some(slot) and keep(slot))
   }
 
   var cells = List<Position>()
   for row in 0..@size() {
+    invariant are_in_row_order(cells) and every at in cells { at.row < row }
     invariant every at in cells { @slot(at.row, at.column) is some(slot) and keep(slot) }
     invariant every at: Position {
       if at.row < row and @slot(at.row, at.column) is some(slot) and keep(slot) { cells.has(at) }
@@ -145,6 +146,8 @@ pub fn Shape.cells_where(self, keep: fn(Int) -> Bool) -> List<Position> {
 
     var step: Side = 0
     while @next_stored(:row(row), step) is some(column) {
+      invariant are_in_row_order(cells)
+      invariant every at in cells { (at.row, at.column) < (row, step) }
       invariant every at: Position {
         is_done = at.row < row or (at.row == row and at.column < step)
         if is_done and @slot(at.row, at.column) is some(slot) and keep(slot) { cells.has(at) }

@@ -1,5 +1,6 @@
 // Patterns and tables that several of the tests use.
 import banded { Layout, Pattern, Position, Table }
+import random
 
 pub fn at(row: Int, column: Int) -> Position { Position { row, column } }
 
@@ -22,6 +23,22 @@ pub fn ring(size: Int) -> Pattern {
 
 // The main diagonal, and a full last row.
 pub fn hub(size: Int) -> Pattern { pattern_where(size, (r, c) => r == c or r == size - 1) }
+
+// Up to three positions in each row, within `reach` of the main diagonal, in no regular
+// arrangement. They go row by row, and some rows have none.
+pub fn ragged(size: Int, reach: Int, seed: Int) -> Pattern {
+  var rng = random.new(seed), positions = List<Position>()
+  for row in 0..size {
+    var columns = List.filled_by(rng.below(4), _ => row - reach + rng.below(2 * reach + 1))
+    columns.sort()
+    columns.dedup()
+    for column in columns {
+      if 0 <= column < size { positions.push(at(row, column)) }
+    }
+  }
+
+  Pattern(size, positions)
+}
 
 // Each entry's value is a 1, its row and its column, as in 132. The background is 0.
 pub fn numbered(pattern: Pattern, layout: Layout? = none) -> Table<Int> {
