@@ -6,6 +6,7 @@ pub module
 import ./pattern
 import ./position
 import ./problem
+import ./shapes/layout
 import ./shapes/shape
 import ./storage
 
@@ -15,6 +16,6 @@ pub type Entry<T> = storage.Entry<T>
 pub type Position = position.Position
 pub type Side = position.Side
 pub type Pattern = pattern.Pattern
-pub type Layout = shape.Layout
+pub type Layout = layout.Layout
 pub type Price = shape.Price
 pub type Problem = problem.Problem

@@ -1,7 +1,8 @@
 // The occupied positions of a table, and what each layout would take to store them.
 import ./position { Position, Side, are_inside, has_cell, is_inside }
 import ./problem { Problem }
-import ./shapes/shape { Layout, Price, Shape }
+import ./shapes/layout { Layout }
+import ./shapes/shape { Price, Shape }
 
 pub type Pattern { pub readonly size: Side, pub readonly positions: List<Position> }
   claim are_inside(@size, @positions)
@@ -22,6 +23,8 @@ pub fn Pattern.new(size: Int, take positions: List<Position>) -> Pattern fails P
 // Returns what a table of this pattern would take in a layout, without making room for its values.
 pub fn Pattern.price(self, layout: Layout) -> Price {
   claim never panics
+  claim result.values == layout.values(@size, @positions)
+  claim result.index == layout.index(@size, @positions)
 
   Shape.covering(layout, @size, @positions).price()
 }
@@ -30,6 +33,7 @@ pub fn Pattern.price(self, layout: Layout) -> Price {
 // the diagonals.
 pub fn Pattern.cheapest(self) -> Layout {
   claim never panics
+  claim result == Layout.cheapest(@size, @positions)
   claim every layout: Layout { @price(result).slots() <= @price(layout).slots() }
 
   Shape.cheapest(@size, @positions).layout()
@@ -60,5 +64,5 @@ pub fn Pattern.plus(self, more: [Position]) -> Pattern fails Problem {
 
 // The layout that's named, or else the cheapest, needs more values than a list can hold.
 pub spec fn Pattern.is_too_large(self, layout: Layout?) -> Bool {
-  @price(layout else @cheapest()).values > 1 << 48
+  (layout else Layout.cheapest(@size, @positions)).values(@size, @positions) > 1 << 48
 }

@@ -1,5 +1,7 @@
 // Laws about several calls. This file is only here for its proofs, and users can't import it.
-import ./banded { Entry, Layout, Position, Table }
+import ./banded { Entry, Layout, Pattern, Position, Table }
+import ./position { are_inside }
+import ./shapes/shape { Shape }
 
 pub fn convert_and_back(table: Table<F64>, layout: Layout) -> Table<F64> {
   claim if succeeds { result.layout() == table.layout() }
@@ -68,4 +70,19 @@ pub fn walk_column(table: Table<F64>, column: Int) -> List<Entry<F64>> {
   }
 
   entries
+}
+
+// By README.md's prices, nothing is saved by choosing another layout, or by storing more cells.
+pub fn no_shape_is_cheaper(pattern: Pattern, more: [Position], layout: Layout) -> Bool {
+  claim succeeds == are_inside(pattern.size, more)
+  claim if succeeds {
+    result
+      and pattern.cheapest().slots(pattern.size, pattern.positions)
+        <= layout.slots(pattern.size, pattern.positions + more)
+  }
+
+  chosen = Shape.cheapest(pattern.size, pattern.positions)
+  other = Shape.covering(layout, pattern.size, pattern.plus(more).positions)
+  prove other.covers(pattern.size, pattern.positions)
+  chosen.price().slots() <= other.price().slots()
 }

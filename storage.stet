@@ -7,7 +7,8 @@ import ./position { Line, Position, Run, Side, are_in_row_order, are_inside, has
 import ./problem { Problem }
 import ./range_sums { RangeSums }
 import ./shapes/diagonals { Diagonals }
-import ./shapes/shape { Layout, Price, Shape }
+import ./shapes/layout { Layout }
+import ./shapes/shape { Price, Shape }
 
 // A square table. Its entries are the positions that were supplied or written to, and every other
 // cell holds the background. The shape may store some of those too, as padding.
@@ -142,12 +143,17 @@ pub spec fn Table.agrees(self, other: Table<T>, at: Position) -> Bool {
     and identical(@get(at.row, at.column), other.get(at.row, at.column))
 }
 
-// The table has the layout that was named, or else the cheapest, at the price that the pattern
-// gives.
+// The table has the layout that was named, or else the cheapest, with the cells and the price that
+// README.md gives for the pattern.
 pub spec fn Table.is_built_for(self, pattern: Pattern, layout: Layout?, background: T) -> Bool {
   @size() == pattern.size
-    and @layout() == (layout else pattern.cheapest())
-    and @price() == pattern.price(@layout())
+    and @layout() == (layout else Layout.cheapest(pattern.size, pattern.positions))
+    and @price().values == @layout().values(pattern.size, pattern.positions)
+    and @price().index == @layout().index(pattern.size, pattern.positions)
+    and (every at: Position {
+      @stores(at.row, at.column)
+        == @layout().stores(pattern.size, pattern.positions, at.row, at.column)
+    })
     and identical(@background, background)
     and (layout is not none or @shape.is_cheapest(pattern.positions))
 }

@@ -1,6 +1,7 @@
 // A fixed-width band: each row has one slot for each of a run of neighboring diagonals. Rows follow
 // one another, and where the band overhangs the table's edge, its slots go unused.
 import ../position { Offset, Position, Run, Side, are_inside, has_diagonal, is_inside, max_size }
+import ./layout { Layout, count_run, is_in_band }
 
 type Width = Int where 0 <= it < 2 * max_size
 
@@ -82,4 +83,17 @@ pub proof fn Band.is_smallest(self, positions: [Position], other: Band) {
   require @hugs(positions), other.size == @size
   require every at in positions { other.stores(at.row, at.column) }
   claim @value_slots() <= other.value_slots()
+}
+
+// The narrowest band for some positions is the one that README.md describes.
+pub proof fn Band.follows_layout(self, positions: [Position]) {
+  require @hugs(positions), every at in positions { @stores(at.row, at.column) }
+  claim @value_slots() == Layout.band.values(@size, positions)
+  claim @index_slots() == Layout.band.index(@size, positions)
+  claim every at: Position {
+    @stores(at.row, at.column) == Layout.band.stores(@size, positions, at.row, at.column)
+  }
+
+  first = if @width == 0 { 0 } else { @lowest }
+  count_run(-@size, @size, first, first + @width, offset => is_in_band(positions, offset))
 }

@@ -2,6 +2,7 @@
 // has cells, so one that's near a corner costs almost nothing.
 import bitset { BitSet }
 import ../position { Offset, Position, Side, are_inside, has_diagonal, is_inside }
+import ./layout { Layout, diagonal_length }
 
 // `start` is the slot of the diagonal's top left cell.
 pub data Diagonal { offset: Offset, start: Start }
@@ -166,5 +167,34 @@ proof fn comes_no_later(size: Int, few: [Diagonal], many: [Diagonal], i: Int, j:
   if i > 0 {
     earlier = many.find_where(b => b.offset == few[i - 1].offset) else never
     comes_no_later(size, few, many, i - 1, earlier)
+  }
+}
+
+// The diagonals that some positions lie on are the ones that README.md describes.
+pub proof fn Diagonals.follows_layout(self, positions: [Position]) {
+  require @hugs(positions), every at in positions { @stores(at.row, at.column) }
+  claim @value_slots() == Layout.diagonals.values(@size, positions)
+  claim @index_slots() == Layout.diagonals.index(@size, positions)
+  claim every at: Position {
+    @stores(at.row, at.column) == Layout.diagonals.stores(@size, positions, at.row, at.column)
+  }
+
+  @adds_up(positions, @size, @list.size)
+}
+
+// The first `count` diagonals are all of those in use below `to`, and take their lengths in slots.
+proof fn Diagonals.adds_up(self, positions: [Position], to: Int, count: Int) {
+  require @hugs(positions), every at in positions { @stores(at.row, at.column) }
+  require -@size <= to <= @size, 0 <= count <= @list.size
+  require every i, diagonal in @list { (i < count) == (diagonal.offset < to) }
+  claim range_list(-@size, to).count(offset => has_diagonal(positions, offset)) == count
+  claim range_list(-@size, to).sum(offset => diagonal_length(@size, positions, offset))
+    == if count == 0 { 0 } else { end_of(@size, @list[count - 1]) }
+  decreases to + @size
+
+  if to > -@size {
+    is_listed = count > 0 and @list[count - 1].offset == to - 1
+    prove has_diagonal(positions, to - 1) == is_listed
+    @adds_up(positions, to - 1, if is_listed { count - 1 } else { count })
   }
 }

@@ -3,9 +3,8 @@
 import ../position { Line, Position, Side, are_in_row_order, are_inside, has_cell, is_inside }
 import ./band { Band }
 import ./diagonals { Diagonals }
+import ./layout { Layout }
 import ./skyline { Skyline }
-
-pub type Layout = band | diagonals | skyline
 
 // What a layout takes, in slots. A slot holds one value, or one number of the index.
 pub data Price { values: Int, index: Int }
@@ -17,8 +16,9 @@ pub type Shape = band(Band) | diagonals(Diagonals) | skyline(Skyline)
 // Returns a shape for the positions, in the layout that's named, or else in the cheapest.
 pub fn Shape.choose(layout: Layout?, size: Side, positions: [Position]) -> Shape {
   proved require are_inside(size, positions)
-  claim result.covers(size, positions)
-  claim if layout is some(named) { result.layout() == named } else { result.is_cheapest(positions) }
+  claim result.covers(size, positions) and result.follows_layout(positions)
+  claim result.layout() == (layout else Layout.cheapest(size, positions))
+  claim layout is not none or result.is_cheapest(positions)
 
   if layout is some(named) {
     Shape.covering(named, size, positions)
@@ -31,19 +31,31 @@ pub fn Shape.choose(layout: Layout?, size: Side, positions: [Position]) -> Shape
 pub fn Shape.covering(layout: Layout, size: Side, positions: [Position]) -> Shape {
   proved require are_inside(size, positions)
   claim result.layout() == layout and result.covers(size, positions) and result.hugs(positions)
+  claim result.follows_layout(positions)
 
-  match layout {
+  shape: Shape = match layout {
     :band => :band(Band.covering(size, positions))
     :diagonals => :diagonals(Diagonals.covering(size, positions))
     :skyline => :skyline(Skyline.covering(size, positions))
   }
+
+  proof {
+    match shape {
+      :band(band) => band.follows_layout(positions)
+      :diagonals(diagonals) => diagonals.follows_layout(positions)
+      :skyline(skyline) => skyline.follows_layout(positions)
+    }
+  }
+
+  shape
 }
 
 // Returns the shape with the fewest slots that has all of the positions. A tie goes to the band and
 // then to the diagonals, which have the simpler indexes.
 pub fn Shape.cheapest(size: Side, positions: [Position]) -> Shape {
   proved require are_inside(size, positions)
-  claim result.covers(size, positions)
+  claim result.covers(size, positions) and result.follows_layout(positions)
+  claim result.layout() == Layout.cheapest(size, positions)
   claim identical(result, Shape.covering(result.layout(), size, positions))
   claim every layout: Layout {
     result.price().slots() <= Shape.covering(layout, size, positions).price().slots()
@@ -186,6 +198,15 @@ pub spec fn Shape.stores(self, row: Int, column: Int) -> Bool {
 
 pub spec fn Shape.covers(self, size: Int, positions: [Position]) -> Bool {
   @size() == size and every at in positions { @stores(at.row, at.column) }
+}
+
+// The shape stores the cells and takes the slots that README.md gives for its layout.
+pub spec fn Shape.follows_layout(self, positions: [Position]) -> Bool {
+  @price().values == @layout().values(@size(), positions)
+    and @price().index == @layout().index(@size(), positions)
+    and every at: Position {
+      @stores(at.row, at.column) == @layout().stores(@size(), positions, at.row, at.column)
+    }
 }
 
 // Nobody could do better by hand, in any of the layouts.

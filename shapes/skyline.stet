@@ -1,6 +1,7 @@
 // A skyline: each row is stored from its first entry to its last, and rows follow one another.
 import ../position { Position, Run, Side, are_inside, has_cell, is_inside }
 import ./band { Band }
+import ./layout { Layout, count_run, is_in_skyline, row_length }
 
 type Start = Int where 0 <= it <= 1 << 62
 
@@ -152,4 +153,25 @@ pub proof fn Skyline.is_smallest(self, positions: [Position], other: Skyline) {
   // No row is longer than the other's, so none starts later.
   prove every row, first in @firsts { @end(row) - first <= other.end(row) - other.firsts[row] }
   prove every row in 0..=@bounds.size { @starts[row] <= other.starts[row] }
+}
+
+// The tightest skyline for some positions is the one that README.md describes.
+pub proof fn Skyline.follows_layout(self, positions: [Position]) {
+  require @hugs(positions), every at in positions { @stores(at.row, at.column) }
+  claim @value_slots() == Layout.skyline.values(@bounds.size, positions)
+  claim @index_slots() == Layout.skyline.index(@bounds.size, positions)
+  claim every at: Position {
+    @stores(at.row, at.column) == Layout.skyline.stores(@bounds.size, positions, at.row, at.column)
+  }
+
+  size = @bounds.size
+  prove every row in 0..size {
+    row_length(size, positions, row) == @starts[row + 1] - @starts[row]
+  } by {
+    count_run(0, size, @firsts[row], @end(row), column => is_in_skyline(positions, row, column))
+  }
+
+  prove every rows in 0..=size {
+    @starts[rows] == range_list(0, rows).sum(row => row_length(size, positions, row))
+  }
 }
