@@ -9,6 +9,8 @@ pub type Pattern { pub readonly size: Side, pub readonly positions: List<Positio
 
 // `size` is the number of rows, and of columns. The positions may be in any order, and may repeat.
 pub fn Pattern.new(size: Int, take positions: List<Position>) -> Pattern fails Problem {
+  claim never panics
+  claim terminates
   claim succeeds == (0 <= size <= 1 << 31 and are_inside(size, old positions))
   claim if succeeds { result.size == size and result.positions == old positions }
 
@@ -23,6 +25,7 @@ pub fn Pattern.new(size: Int, take positions: List<Position>) -> Pattern fails P
 // Returns what a table of this pattern would take in a layout, without making room for its values.
 pub fn Pattern.price(self, layout: Layout) -> Price {
   claim never panics
+  claim terminates
   claim result.values == layout.values(@size, @positions)
   claim result.index == layout.index(@size, @positions)
 
@@ -33,6 +36,7 @@ pub fn Pattern.price(self, layout: Layout) -> Price {
 // the diagonals.
 pub fn Pattern.cheapest(self) -> Layout {
   claim never panics
+  claim terminates
   claim result == Layout.cheapest(@size, @positions)
   claim every layout: Layout { @price(result).slots() <= @price(layout).slots() }
 
@@ -41,6 +45,8 @@ pub fn Pattern.cheapest(self) -> Layout {
 
 // Returns the pattern with its rows and columns swapped.
 pub fn Pattern.transposed(self) -> Pattern {
+  claim never panics
+  claim terminates
   claim result.size == @size
   claim every at: Position {
     has_cell(result.positions, at.row, at.column) == has_cell(@positions, at.column, at.row)
@@ -54,6 +60,8 @@ pub fn Pattern.transposed(self) -> Pattern {
 
 // Returns the pattern with more positions.
 pub fn Pattern.plus(self, more: [Position]) -> Pattern fails Problem {
+  claim never panics
+  claim terminates
   claim succeeds == are_inside(@size, more)
   claim if succeeds {
     result.size == @size and result.positions == @positions + more

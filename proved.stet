@@ -41,6 +41,8 @@ pub fn write_then_read(
 
 // A whole walk gives each entry of its column once, in order, and nothing else.
 pub fn walk_column(table: Table<F64>, column: Int) -> List<Entry<F64>> {
+  claim never panics
+  claim terminates
   claim every entry in result {
     entry.column == column and table.holds(Position { row: entry.row, column }, entry.value)
   }
@@ -66,6 +68,8 @@ pub fn walk_column(table: Table<F64>, column: Int) -> List<Entry<F64>> {
       }
     }
 
+    decreases table.size() - walk.place()
+
     entries.push(entry)
   }
 
@@ -85,4 +89,17 @@ pub fn no_shape_is_cheaper(pattern: Pattern, more: [Position], layout: Layout) -
   other = Shape.covering(layout, pattern.size, pattern.plus(more).positions)
   prove other.covers(pattern.size, pattern.positions)
   chosen.price().slots() <= other.price().slots()
+}
+
+// A generic function is only proved for the types that it's called with, so this makes the calls
+// that nothing above makes for a table of F64.
+pub fn build_and_read(pattern: Pattern, background: F64, layout: Layout?, at: Position) {
+  claim never panics
+  claim terminates
+
+  table = Table(pattern, background, layout)
+  _ = table.price()
+  _ = table.has(at.row, at.column)
+  _ = table.row(at.row)
+  _ = table.entries_by_column()
 }

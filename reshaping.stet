@@ -3,6 +3,8 @@ part of storage
 
 // Returns the positions of the entries, row by row. Use it to price another layout.
 pub fn Table.pattern(self) -> Pattern {
+  claim never panics
+  claim terminates
   claim result.size == @size() and are_in_row_order(result.positions)
   claim every at: Position {
     has_cell(result.positions, at.row, at.column) == @has(at.row, at.column)
@@ -14,6 +16,8 @@ pub fn Table.pattern(self) -> Pattern {
 // Returns the same entries in the layout that's named, or else in the cheapest for them. Padding
 // isn't carried over, so a table doesn't grow by being converted back and forth.
 pub fn Table.converted(self, layout: Layout? = none) -> Table<T> fails Problem {
+  claim never panics
+  claim terminates
   claim fails == @pattern().is_too_large(layout)
   claim if succeeds { result.is_built_for(@pattern(), layout, @background) }
   claim if succeeds {
@@ -26,6 +30,8 @@ pub fn Table.converted(self, layout: Layout? = none) -> Table<T> fails Problem {
 // Returns the table with its rows and columns swapped, in the layout that's named, or else in the
 // cheapest. That may not be this table's, since a skyline suits a long row but not a long column.
 pub fn Table.transposed(self, layout: Layout? = none) -> Table<T> fails Problem {
+  claim never panics
+  claim terminates
   claim fails == @pattern().transposed().is_too_large(layout)
   claim if succeeds {
     result.is_built_for(@pattern().transposed(), layout, @background)
@@ -46,6 +52,8 @@ pub fn Table.transposed(self, layout: Layout? = none) -> Table<T> fails Problem 
 // copies every entry, so pass all of the new positions at once.
 pub fn Table.widen(edit self, positions: [Position], layout: Layout? = none) fails Problem {
   spec wider = (old self).pattern().plus(positions)
+  claim never panics
+  claim terminates
   claim succeeds == (are_inside((old self).size(), positions) and not wider.is_too_large(layout))
   claim if succeeds {
     @is_built_for(wider, layout, old @background)
@@ -71,6 +79,8 @@ pub fn Table.widen(edit self, positions: [Position], layout: Layout? = none) fai
 pub fn Table.set_widening(edit self, row: Int, column: Int, take value: T, layout: Layout? = none)
     fails Problem {
   spec target = Position { row, column }
+  claim never panics
+  claim terminates
   claim succeeds
     == ((old self).stores(row, column)
       or (is_inside((old self).size(), row, column)

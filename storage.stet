@@ -27,6 +27,8 @@ pub type Table<T: Copy + Owned> {
 // takes the cheapest layout, unless one is named.
 pub fn Table.new(pattern: Pattern, background: T, layout: Layout? = none) -> Table<T>
     fails Problem {
+  claim never panics
+  claim terminates
   claim fails == pattern.is_too_large(layout)
   claim if succeeds { result.is_built_for(pattern, layout, background) }
   claim if succeeds {
@@ -93,13 +95,23 @@ pub fn Table.size(self) -> Side { @shape.size() }
 pub fn Table.layout(self) -> Layout { @shape.layout() }
 
 // The slots that the table takes.
-pub fn Table.price(self) -> Price { @shape.price() }
+pub fn Table.price(self) -> Price {
+  claim never panics
+
+  @shape.price()
+}
 
 // Says whether a cell is inside the stored shape, so that `set` would accept it.
-pub fn Table.stores(self, row: Int, column: Int) -> Bool { @shape.slot(row, column) is not none }
+pub fn Table.stores(self, row: Int, column: Int) -> Bool {
+  claim never panics
+
+  @shape.slot(row, column) is not none
+}
 
 // Says whether a cell is an entry.
 pub fn Table.has(self, row: Int, column: Int) -> Bool {
+  claim never panics
+
   @shape.slot(row, column) is some(slot) and @occupied.has(slot)
 }
 
@@ -107,6 +119,7 @@ pub fn Table.has(self, row: Int, column: Int) -> Bool {
 // edge.
 pub fn Table.get(self, row: Int, column: Int) -> T {
   claim never panics
+  claim terminates
   claim if not @stores(row, column) or not @has(row, column) { identical(result, @background) }
 
   if @shape.slot(row, column) is some(slot) { @values[slot] } else { @background }
@@ -116,6 +129,7 @@ pub fn Table.get(self, row: Int, column: Int) -> T {
 pub fn Table.set(edit self, row: Int, column: Int, take value: T) fails Problem {
   spec target = Position { row, column }
   claim never panics
+  claim terminates
   claim succeeds == (old self).stores(row, column)
   claim if succeeds { @holds(target, old value) } else { identical(self, old self) }
   claim every at: Position { at == target or @agrees(old self, at) }

@@ -9,6 +9,7 @@ pub type Walk<T: Copy + Owned> { table: read Table<T>, line: Line, step: Side }
 // Walks a row's entries from left to right. It skips padding, so it's the same in every layout. A
 // row that's outside the table has no entries.
 pub fn Table.row(self, row: Int) -> Walk<T> {
+  claim never panics
   claim identical(result.table, self) and result.line == :row(row) and result.step == 0
 
   Walk { table: self, line: :row(row), step: 0 }
@@ -18,6 +19,7 @@ pub fn Table.row(self, row: Int) -> Walk<T> {
 // columns, so one long row makes each column slow to walk. To go through them all, use
 // `entries_by_column`.
 pub fn Table.column(self, column: Int) -> Walk<T> {
+  claim never panics
   claim identical(result.table, self) and result.line == :column(column) and result.step == 0
 
   Walk { table: self, line: :column(column), step: 0 }
@@ -25,6 +27,8 @@ pub fn Table.column(self, column: Int) -> Walk<T> {
 
 // Returns every entry, row by row.
 pub fn Table.entries(self) -> List<Entry<T>> {
+  claim never panics
+  claim terminates
   claim @is_listed_by(result)
   claim every j in 0..result.size {
     every i in 0..j {
@@ -38,6 +42,8 @@ pub fn Table.entries(self) -> List<Entry<T>> {
 
 // Returns every entry, column by column.
 pub fn Table.entries_by_column(self) -> List<Entry<T>> {
+  claim never panics
+  claim terminates
   claim @is_listed_by(result)
   claim every j in 0..result.size {
     every i in 0..j {
@@ -54,6 +60,8 @@ pub fn Table.entries_by_column(self) -> List<Entry<T>> {
 
 pub Walk<T: Copy + Owned> is Iterator {
   fn next(edit self) -> Entry<T>? {
+    claim never panics
+    claim terminates
     claim identical(@table, old @table) and @line == old @line
 
     // It returns the first entry that's left, and moves just past it.
