@@ -7,6 +7,8 @@ const block_rows = 1024
 // Returns the table times a column vector, as if every cell were stored. So a background that isn't
 // zero counts too.
 pub fn Table.multiply<T: Float>(self, vector: [T]) -> List<T> fails Problem {
+  claim never panics
+  claim terminates
   claim succeeds == (vector.size == @size())
   claim if succeeds { result.size == @size() }
 

@@ -93,7 +93,13 @@ pub fn no_shape_is_cheaper(pattern: Pattern, more: [Position], layout: Layout) -
 
 // A generic function is only proved for the types that it's called with, so this makes the calls
 // that nothing above makes for a table of F64.
-pub fn build_and_read(pattern: Pattern, background: F64, layout: Layout?, at: Position) {
+pub fn build_and_read(
+  pattern: Pattern,
+  background: F64,
+  layout: Layout?,
+  at: Position,
+  vector: [F64],
+) {
   claim never panics
   claim terminates
 
@@ -102,4 +108,5 @@ pub fn build_and_read(pattern: Pattern, background: F64, layout: Layout?, at: Po
   _ = table.has(at.row, at.column)
   _ = table.row(at.row)
   _ = table.entries_by_column()
+  _ = table.multiply(vector)
 }
