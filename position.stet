@@ -30,6 +30,11 @@ pub spec fn Run.is_within(self, size: Int, slots: Int) -> Bool {
   @first + @count <= size and 0 <= @slot and @slot + @count <= slots
 }
 
+// Where a row's cell is kept, or none if it isn't in the run.
+pub spec fn Run.slot_of(self, column: Int) -> Int? {
+  if @first <= column < @first + @count { @slot + column - @first } else { none }
+}
+
 pub fn is_inside(size: Side, row: Int, column: Int) -> Bool {
   0 <= row < size and 0 <= column < size
 }

@@ -110,3 +110,9 @@ pub fn build_and_read(
   _ = table.entries_by_column()
   _ = table.multiply(vector)
 }
+
+// A table of zeros times finite items meets the condition in `multiply`'s claim.
+pub proof fn zero_times_finite(background: F64, item: F64) {
+  require background == 0.0, item.is_finite()
+  claim background * item == 0.0
+}

@@ -1,12 +1,12 @@
 // A table's values, and how they're read and written.
-part products, reshaping, walks
+part products, reshaping, row_sums, walks
 
 import bitset { BitSet }
 import ./pattern { Pattern }
 import ./position { Line, Position, Run, Side, are_in_row_order, are_inside, has_cell, is_inside }
 import ./problem { Problem }
 import ./range_sums { RangeSums }
-import ./shapes/diagonals { Diagonals }
+import ./shapes/diagonals { Diagonal, Diagonals }
 import ./shapes/layout { Layout }
 import ./shapes/shape { Price, Shape }
 

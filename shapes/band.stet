@@ -61,6 +61,7 @@ pub fn Band.next_in_column(self, row: Side, column: Side) -> Int? {
 pub fn Band.run(self, row: Side) -> Run {
   require row < @size
   claim result.is_within(@size, @value_slots())
+  claim every column: Int { result.slot_of(column) == @slot(row, column) }
 
   first = max(0, row + @lowest)
   end = min(@size, row + @lowest + @width)

@@ -132,6 +132,11 @@ fn Diagonals.count_below(self, offset: Int) -> Int {
   @list.partition_point(diagonal => diagonal.offset < offset)
 }
 
+// The offset just above the lowest `count` diagonals.
+pub spec fn Diagonals.past(self, count: Int) -> Int {
+  if @list.get(count - 1) is some(last) { last.offset + 1 } else { -@size }
+}
+
 pub proof fn Diagonals.shares_no_slot(self, a: Position, b: Position) {
   require a != b, @stores(a.row, a.column)
   claim @slot(a.row, a.column) != @slot(b.row, b.column)

@@ -132,6 +132,7 @@ pub fn Skyline.next_in_column(self, row: Side, column: Side) -> Int? {
 pub fn Skyline.run(self, row: Side) -> Run {
   require row < @bounds.size
   claim result.is_within(@bounds.size, @value_slots())
+  claim every column: Int { result.slot_of(column) == @slot(row, column) }
 
   Run { first: @firsts[row], count: @starts[row + 1] - @starts[row], slot: @starts[row] }
 }
