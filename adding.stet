@@ -11,6 +11,16 @@ pub spec fn is_order_free<Sum: Copy + Owned, E>(add: fn(Sum, Sum) -> Sum fails E
     }
 }
 
+// Adding `zero`, or anything that's equal to it, changes nothing.
+pub spec fn is_zero<Sum: Copy + Owned + Equal, E>(
+  zero: Sum,
+  add: fn(Sum, Sum) -> Sum fails E,
+) -> Bool {
+  every a: Sum, b: Sum {
+    if b == zero { identical(added(a, b, add), a) }
+  }
+}
+
 pub spec fn added<Sum: Copy + Owned, E>(a: Sum, b: Sum, add: fn(Sum, Sum) -> Sum fails E) -> Sum {
   add(a, b) catch _ { a }
 }

@@ -1,4 +1,5 @@
-// Multiplying a table by a vector.
+// Multiplying a table by a vector. The helpers state their conditions inside their claims, since
+// each importer would have to prove a `proved require` again for its own arithmetic, which is slow.
 part of storage
 
 // Diagonals are multiplied this many rows at a time, so that those rows' sums stay in the cache.
@@ -45,8 +46,18 @@ pub fn Table.multiply_with<T: Copy + Owned, Item, Sum: Copy + Owned + Equal, E>(
   claim if vector.size != @size() { fails }
   claim if succeeds { result.size == @size() }
 
+  // Every cell counts once, whether it's stored or not.
+  claim if succeeds and is_order_free(add) and is_zero(zero, add) {
+    every row, sum in result {
+      identical(sum, @row_sum(:all, row, @size(), vector, zero, add, times))
+    }
+  } by {
+    @counts_every_cell(vector, zero, add, times)
+  }
+
   // Where the background adds nothing, a row's stored cells are added from left to right.
-  claim if succeeds and every item in vector { times(@background, item) returns x and x == zero } {
+  claim if succeeds
+      and every item in vector { times(@background, item) returns term and term == zero } {
     every row, sum in result {
       identical(sum, @row_sum(:stored, row, @size(), vector, zero, add, times))
     }
@@ -57,18 +68,13 @@ pub fn Table.multiply_with<T: Copy + Owned, Item, Sum: Copy + Owned + Equal, E>(
   match @shape {
     :band(band) => @add_runs(edit sums, vector, row => band.run(row), add, times)
     :skyline(skyline) => @add_runs(edit sums, vector, row => skyline.run(row), add, times)
-    :diagonals(diagonals) => @add_diagonals(edit sums, vector, diagonals, add, times)
+    :diagonals(_) => @add_diagonals(edit sums, vector, add, times)
   }
 
   // This tests the products and not the background, since zero times infinity isn't zero. Skipping
   // that would make the answer depend on which cells the layout happens to store.
   if vector.any(item => times(@background, item) != zero) {
-    add_gaps(
-      edit sums,
-      @shape,
-      RangeSums(vector.map(item => times(@background, item)), zero, add),
-      add,
-    )
+    @add_gaps(edit sums, vector, zero, add, times)
   }
 
   sums
@@ -83,45 +89,55 @@ fn Table.add_runs<T: Copy + Owned, Item, Sum: Copy + Owned, E>(
   add: fn(Sum, Sum) -> Sum fails E,
   times: fn(T, Item) -> Sum fails E,
 ) fails E {
-  proved require sums.size == @size() and vector.size == @size()
-  proved require every row in 0..@size() {
+  require sums.size == @size(), vector.size == @size()
+  spec has_runs = every row in 0..@size() {
     if run_of(row) returns run { @has_run(row, run) }
   }
 
-  claim if succeeds {
+  claim if succeeds and has_runs {
     every row, sum in sums {
       identical(sum, @row_sum(:stored, row, @size(), vector, (old sums)[row], add, times))
     }
   }
 
   for row in 0..sums.size {
-    invariant every done, sum in sums {
-      identical(
-        sum,
-        @row_sum(
-          :stored,
-          done,
-          if done < row { @size() } else { 0 },
-          vector,
-          (old sums)[done],
-          add,
-          times,
-        ),
-      )
+    invariant if has_runs {
+      every done, sum in sums {
+        end = if done < row { @size() } else { 0 }
+        identical(sum, @row_sum(:stored, done, end, vector, (old sums)[done], add, times))
+      }
     }
 
-    run = run_of(row)
-    cells = @values[run.slot..run.slot + run.count]
-    items = vector[run.first..run.first + run.count]
-    spec start = sums[row]
-    proof @skips(:stored, row, 0, run.first, vector, start, add, times)
-    proof @skips(:stored, row, run.first + run.count, @size(), vector, start, add, times)
-    edit sum = sums[row]
-    for i in 0..run.count {
-      invariant identical(sum, @row_sum(:stored, row, run.first + i, vector, start, add, times))
+    @add_run(edit sums[row], row, run_of(row), vector, add, times)
+  }
+}
 
-      sum = add(sum, times(cells[i], items[i]))
+// Adds the cells of one row. `_row` is only there for the claim to name.
+inline fn Table.add_run<T: Copy + Owned, Item, Sum: Copy + Owned, E>(
+  self,
+  edit sum: Sum,
+  _row: Int,
+  run: Run,
+  vector: [Item],
+  add: fn(Sum, Sum) -> Sum fails E,
+  times: fn(T, Item) -> Sum fails E,
+) fails E {
+  spec is_whole_row = vector.size == @size() and @has_run(_row, run)
+  claim if succeeds and is_whole_row {
+    identical(sum, @row_sum(:stored, _row, @size(), vector, old sum, add, times))
+  } by {
+    @skips(:stored, _row, run.first + run.count, @size(), vector, old sum, add, times)
+  }
+
+  cells = @values[run.slot..run.slot + run.count]
+  items = vector[run.first..run.first + run.count]
+  proof if is_whole_row { @skips(:stored, _row, 0, run.first, vector, sum, add, times) }
+  for i in 0..run.count {
+    invariant if is_whole_row {
+      identical(sum, @row_sum(:stored, _row, run.first + i, vector, old sum, add, times))
     }
+
+    sum = add(sum, times(cells[i], items[i]))
   }
 }
 
@@ -131,18 +147,18 @@ fn Table.add_diagonals<T: Copy + Owned, Item, Sum: Copy + Owned, E>(
   self,
   edit sums: [Sum],
   vector: [Item],
-  diagonals: Diagonals,
   add: fn(Sum, Sum) -> Sum fails E,
   times: fn(T, Item) -> Sum fails E,
 ) fails E {
-  proved require sums.size == @size() and vector.size == @size()
-  proved require @shape is :diagonals(own) and identical(own, diagonals)
+  require sums.size == @size(), vector.size == @size()
+  require @shape is :diagonals(_)
   claim if succeeds {
     every row, sum in sums {
       identical(sum, @row_sum(:stored, row, @size(), vector, (old sums)[row], add, times))
     }
   }
 
+  :diagonals(diagonals) = @shape else never
   for top in 0..diagonals.size by block_rows {
     invariant every row, sum in sums {
       end = if row < top { @size() } else { 0 }
@@ -163,42 +179,11 @@ fn Table.add_diagonals<T: Copy + Owned, Item, Sum: Copy + Owned, E>(
       }
 
       @add_diagonal(edit sums, vector, diagonal, top, add, times)
-      prove every row, start in old sums {
-        identical(
-          @row_sum(:stored, row, row + diagonal.offset, vector, start, add, times),
-          @row_sum(:stored, row, row + diagonals.past(done), vector, start, add, times),
-        )
-      } by {
-        @skips(
-          :stored,
-          row,
-          row + diagonals.past(done),
-          row + diagonal.offset,
-          vector,
-          start,
-          add,
-          times,
-        )
-      }
+      proof @skips_diagonals(diagonals.past(done), diagonal.offset, vector, old sums, add, times)
     }
 
-    prove every row, start in old sums {
-      identical(
-        @row_sum(:stored, row, @size(), vector, start, add, times),
-        @row_sum(
-          :stored,
-          row,
-          row + diagonals.past(diagonals.list.size),
-          vector,
-          start,
-          add,
-          times,
-        ),
-      )
-    } by {
-      end = row + diagonals.past(diagonals.list.size)
-      @skips(:stored, row, min(end, @size()), max(end, @size()), vector, start, add, times)
-    }
+    spec last = diagonals.past(diagonals.list.size)
+    proof @skips_diagonals(last, @size(), vector, old sums, add, times)
   }
 }
 
@@ -212,9 +197,9 @@ inline fn Table.add_diagonal<T: Copy + Owned, Item, Sum: Copy + Owned, E>(
   add: fn(Sum, Sum) -> Sum fails E,
   times: fn(T, Item) -> Sum fails E,
 ) fails E {
-  proved require sums.size == @size() and vector.size == @size()
-  proved require @shape is :diagonals(own) and own.list.has(diagonal)
-  claim if succeeds {
+  require sums.size == @size(), vector.size == @size()
+  spec is_listed = @shape is :diagonals(own) and own.list.has(diagonal)
+  claim if succeeds and is_listed {
     every at, sum in sums {
       cell = at + diagonal.offset
       if top <= at < top + block_rows and 0 <= cell < vector.size {
@@ -231,7 +216,10 @@ inline fn Table.add_diagonal<T: Copy + Owned, Item, Sum: Copy + Owned, E>(
   if count <= 0 { return }
   column = row + diagonal.offset
   slot = diagonal.start + min(row, column)
-  prove every at in row..row + count { @shape.slot(at, at + diagonal.offset) == slot + at - row }
+  prove if is_listed {
+    every at in row..row + count { @shape.slot(at, at + diagonal.offset) == slot + at - row }
+  }
+
   cells = @values[slot..slot + count]
   items = vector[column..column + count]
   edit block = sums[row..row + count]
@@ -249,22 +237,49 @@ inline fn Table.add_diagonal<T: Copy + Owned, Item, Sum: Copy + Owned, E>(
   }
 }
 
-// Adds the cells that aren't stored. `background` has the background times each item of the vector.
-fn add_gaps<Sum: Copy + Owned, E>(
+// Adds the cells that aren't stored.
+fn Table.add_gaps<T: Copy + Owned, Item, Sum: Copy + Owned, E>(
+  self,
   edit sums: [Sum],
-  shape: Shape,
-  background: RangeSums<Sum>,
+  vector: [Item],
+  zero: Sum,
   add: fn(Sum, Sum) -> Sum fails E,
+  times: fn(T, Item) -> Sum fails E,
 ) fails E {
-  for row in 0..shape.size() {
-    var from: Side = 0
-    while shape.next_stored(:row(row), from) is some(column) {
-      decreases shape.size() - from
+  require sums.size == @size(), vector.size == @size()
+  claim if succeeds and is_order_free(add) {
+    every row, sum in sums {
+      identical(sum, @row_sum(:unstored, row, @size(), vector, (old sums)[row], add, times))
+    }
+  }
 
-      background.add_to(edit sums[row], from, column, add)
+  terms = vector.map(item => times(@background, item))
+  background = RangeSums(terms, zero, add)
+  for row in 0..@size() {
+    invariant if is_order_free(add) {
+      every done, sum in sums {
+        end = if done < row { @size() } else { 0 }
+        identical(sum, @row_sum(:unstored, done, end, vector, (old sums)[done], add, times))
+      }
+    }
+
+    spec start = sums[row]
+    edit sum = sums[row]
+    var from: Side = 0
+    while @shape.next_stored(:row(row), from) is some(column) {
+      invariant from <= @size()
+      invariant if is_order_free(add) {
+        identical(sum, @row_sum(:unstored, row, from, vector, start, add, times))
+      }
+
+      decreases @size() - from
+
+      proof @crosses_gap(row, from, column, vector, terms, start, add, times)
+      background.add_to(edit sum, from, column, add)
       from = column + 1
     }
 
-    background.add_to(edit sums[row], from, shape.size(), add)
+    proof @crosses_gap(row, from, @size(), vector, terms, start, add, times)
+    background.add_to(edit sum, from, @size(), add)
   }
 }

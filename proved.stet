@@ -1,4 +1,5 @@
 // Laws about several calls. This file is only here for its proofs, and users can't import it.
+import ./adding { is_order_free, is_zero }
 import ./banded { Entry, Layout, Pattern, Position, Table }
 import ./position { are_inside }
 import ./shapes/shape { Shape }
@@ -115,4 +116,47 @@ pub fn build_and_read(
 pub proof fn zero_times_finite(background: F64, item: F64) {
   require background == 0.0, item.is_finite()
   claim background * item == 0.0
+}
+
+// With Ints that wrap, each row of a product is the exact sum of its cells times their items, as
+// long as that fits, whatever the background is. This also shows that some arithmetic meets the
+// conditions in `multiply_with`'s claim.
+pub fn multiply_ints(table: Table<Int>, vector: [Int]) -> List<Int> {
+  claim never panics
+  claim terminates
+  claim succeeds == (vector.size == table.size())
+  claim if succeeds {
+    result.size == table.size()
+      and every row, sum in result { sum == Int.wrap(exact_row(table, row, vector.size, vector)) }
+  } by {
+    prove every row in 0..table.size() {
+      table.row_sum(:all, row, vector.size, vector, 0, wrapping_add, wrapping_times)
+        == Int.wrap(exact_row(table, row, vector.size, vector))
+    } by {
+      wraps_once(table, row, vector.size, vector)
+    }
+  }
+
+  prove is_order_free(wrapping_add) by { unfold is_order_free(wrapping_add) }
+  prove is_zero(0, wrapping_add)
+  table.multiply_with(vector, 0, wrapping_add, wrapping_times)
+}
+
+fn wrapping_add(a: Int, b: Int) -> Int { a +% b }
+
+fn wrapping_times(a: Int, b: Int) -> Int { a *% b }
+
+spec fn exact_row(table: Table<Int>, row: Int, end: Int, vector: [Int]) -> Int {
+  require end <= vector.size
+
+  range_list(0, end).sum(column => table.get(row, column) * vector[column])
+}
+
+proof fn wraps_once(table: Table<Int>, row: Int, end: Int, vector: [Int]) {
+  require 0 <= end <= vector.size
+  claim table.row_sum(:all, row, end, vector, 0, wrapping_add, wrapping_times)
+    == Int.wrap(exact_row(table, row, end, vector))
+  decreases end
+
+  if end > 0 { wraps_once(table, row, end - 1, vector) }
 }

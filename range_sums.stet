@@ -7,7 +7,6 @@ import ./adding { add_early, add_first, added, added_up, is_order_free, regroup 
 // A binary tree in one list. The items are its second half, and node n is the sum of the nodes 2n
 // and 2n + 1.
 pub type RangeSums<Sum: Copy + Owned> { nodes: List<Sum> }
-  claim @nodes.size % 2 == 0
 
 pub fn RangeSums.new<Sum: Copy + Owned, E>(
   items: [Sum],
@@ -37,8 +36,7 @@ pub fn RangeSums.add_to<Sum: Copy + Owned, E>(
   add: fn(Sum, Sum) -> Sum fails E,
 ) fails E {
   require 0 <= from <= to <= @nodes.size / 2
-  proved require @is_tree(add)
-  claim if succeeds and is_order_free(add) {
+  claim if succeeds and is_order_free(add) and @is_tree(add) {
     identical(total, added_up(old total, @items(), from, to, add))
   } by {
     @adds_leaves(old total, from, to, add)
@@ -47,7 +45,7 @@ pub fn RangeSums.add_to<Sum: Copy + Owned, E>(
   var left = from + @nodes.size / 2, right = to + @nodes.size / 2
   while left < right {
     invariant 0 <= left <= right <= @nodes.size and (left > 0 or right == 0)
-    invariant if is_order_free(add) {
+    invariant if is_order_free(add) and @is_tree(add) {
       identical(
         added_up(total, @nodes, left, right, add),
         added_up(old total, @nodes, from + @nodes.size / 2, to + @nodes.size / 2, add),
@@ -56,7 +54,7 @@ pub fn RangeSums.add_to<Sum: Copy + Owned, E>(
 
     decreases right
 
-    proof if is_order_free(add) { @climbs(total, left, right, add) }
+    proof if is_order_free(add) and @is_tree(add) { @climbs(total, left, right, add) }
     if left % 2 == 1 { total = add(total, @nodes[left]) }
     if right % 2 == 1 { total = add(total, @nodes[right - 1]) }
     left = (left + 1) / 2
