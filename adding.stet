@@ -52,8 +52,6 @@ pub proof fn regroup<Sum: Copy + Owned, E>(
   require is_order_free(add)
   claim identical(added(added(a, b, add), c, add), added(a, added(b, c, add), add))
   claim identical(added(added(a, b, add), c, add), added(added(a, c, add), b, add))
-
-  unfold is_order_free(add)
 }
 
 // An item can be added before the others or after them.
@@ -72,10 +70,7 @@ pub proof fn add_early<Sum: Copy + Owned, E>(
   )
   decreases to - from
 
-  if from < to {
-    add_early(start, item, items, from, to - 1, add)
-    regroup(added_up(start, items, from, to - 1, add), item, items[to - 1], add)
-  }
+  if from < to { add_early(start, item, items, from, to - 1, add) }
 }
 
 pub proof fn add_first<Sum: Copy + Owned, E>(

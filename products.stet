@@ -101,13 +101,6 @@ fn Table.add_runs<T: Copy + Owned, Item, Sum: Copy + Owned, E>(
   }
 
   for row in 0..sums.size {
-    invariant if has_runs {
-      every done, sum in sums {
-        end = if done < row { @size() } else { 0 }
-        identical(sum, @row_sum(:stored, done, end, vector, (old sums)[done], add, times))
-      }
-    }
-
     @add_run(edit sums[row], row, run_of(row), vector, add, times)
   }
 }
@@ -160,6 +153,7 @@ fn Table.add_diagonals<T: Copy + Owned, Item, Sum: Copy + Owned, E>(
 
   :diagonals(diagonals) = @shape else never
   for top in 0..diagonals.size by block_rows {
+    // The blocks above are finished, and the rest haven't been started.
     invariant every row, sum in sums {
       end = if row < top { @size() } else { 0 }
       identical(sum, @row_sum(:stored, row, end, vector, (old sums)[row], add, times))
@@ -216,25 +210,10 @@ inline fn Table.add_diagonal<T: Copy + Owned, Item, Sum: Copy + Owned, E>(
   if count <= 0 { return }
   column = row + diagonal.offset
   slot = diagonal.start + min(row, column)
-  prove if is_listed {
-    every at in row..row + count { @shape.slot(at, at + diagonal.offset) == slot + at - row }
-  }
-
   cells = @values[slot..slot + count]
   items = vector[column..column + count]
   edit block = sums[row..row + count]
-  for i in 0..count {
-    invariant every j, sum in block {
-      before = (old sums)[row + j]
-      if j < i {
-        identical(sum, add(before, times(cells[j], items[j])))
-      } else {
-        identical(sum, before)
-      }
-    }
-
-    block[i] = add(block[i], times(cells[i], items[i]))
-  }
+  for i in 0..count { block[i] = add(block[i], times(cells[i], items[i])) }
 }
 
 // Adds the cells that aren't stored.
@@ -267,7 +246,6 @@ fn Table.add_gaps<T: Copy + Owned, Item, Sum: Copy + Owned, E>(
     edit sum = sums[row]
     var from: Side = 0
     while @shape.next_stored(:row(row), from) is some(column) {
-      invariant from <= @size()
       invariant if is_order_free(add) {
         identical(sum, @row_sum(:unstored, row, from, vector, start, add, times))
       }

@@ -88,7 +88,6 @@ pub fn no_shape_is_cheaper(pattern: Pattern, more: [Position], layout: Layout) -
 
   chosen = Shape.cheapest(pattern.size, pattern.positions)
   other = Shape.covering(layout, pattern.size, pattern.plus(more).positions)
-  prove other.covers(pattern.size, pattern.positions)
   chosen.price().slots() <= other.price().slots()
 }
 
@@ -137,8 +136,8 @@ pub fn multiply_ints(table: Table<Int>, vector: [Int]) -> List<Int> {
     }
   }
 
-  prove is_order_free(wrapping_add) by { unfold is_order_free(wrapping_add) }
-  prove is_zero(0, wrapping_add)
+  // These are the conditions that `multiply_with` puts on its arithmetic.
+  prove is_order_free(wrapping_add) and is_zero(0, wrapping_add)
   table.multiply_with(vector, 0, wrapping_add, wrapping_times)
 }
 

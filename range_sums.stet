@@ -17,13 +17,7 @@ pub fn RangeSums.new<Sum: Copy + Owned, E>(
 
   var nodes = List.filled(items.size, zero)
   nodes.extend(items)
-  for n in reverse 1..items.size {
-    invariant nodes.size == 2 * items.size and identical(nodes[items.size..], items)
-    invariant every done in max(n, 1)..items.size { is_sum_of_children(nodes, done, add) }
-
-    nodes[n] = add(nodes[2 * n], nodes[2 * n + 1])
-  }
-
+  for n in reverse 1..items.size { nodes[n] = add(nodes[2 * n], nodes[2 * n + 1]) }
   RangeSums { nodes }
 }
 
@@ -44,7 +38,6 @@ pub fn RangeSums.add_to<Sum: Copy + Owned, E>(
 
   var left = from + @nodes.size / 2, right = to + @nodes.size / 2
   while left < right {
-    invariant 0 <= left <= right <= @nodes.size and (left > 0 or right == 0)
     invariant if is_order_free(add) and @is_tree(add) {
       identical(
         added_up(total, @nodes, left, right, add),

@@ -41,12 +41,7 @@ proof fn RangeSums.adds_children<Sum: Copy + Owned, E>(
   )
   decreases to - from
 
-  if from < to {
-    @adds_children(start, from, to - 1, add)
-    prove is_sum_of_children(@nodes, to - 1, add)
-    regroup(added_up(start, @nodes, from, to - 1, add), @nodes[2 * to - 2], @nodes[2 * to - 1], add)
-    unfold added_up(start, @nodes, 2 * from, 2 * to, add) 2
-  }
+  if from < to { @adds_children(start, from, to - 1, add) }
 }
 
 proof fn RangeSums.adds_leaves<Sum: Copy + Owned, E>(

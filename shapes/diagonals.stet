@@ -199,7 +199,6 @@ proof fn Diagonals.adds_up(self, positions: [Position], to: Int, count: Int) {
 
   if to > -@size {
     is_listed = count > 0 and @list[count - 1].offset == to - 1
-    prove has_diagonal(positions, to - 1) == is_listed
     @adds_up(positions, to - 1, if is_listed { count - 1 } else { count })
   }
 }

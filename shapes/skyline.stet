@@ -62,6 +62,7 @@ fn extents_of(size: Side, positions: [Position]) -> (List<Side>, List<Side>) {
 
   var firsts = List.filled(size, Side(0)), ends = List.filled(size, Side(0))
   for at in positions {
+    // Each row that has a position so far begins and ends with one.
     invariant every row in 0..size { is_tight(positions, row, firsts[row], ends[row]) }
 
     if firsts[at.row] == ends[at.row] {
