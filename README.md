@@ -63,6 +63,8 @@ Rows and columns count from 0. Values can be of any type that can be copied and 
 | `multiply(vector)` | Multiplies a table of floats by a column vector, as if every cell were stored. |
 | `multiply_with(vector, zero, add, times)` | Does so with your own arithmetic, as in `table.multiply_with(vector, 0, (a, b) => a + b, (a, b) => a * b)` for Ints. |
 
+When the background counts in a product, a row's sum isn't grouped from left to right. So floats may round differently from a full table, and from one layout to another, and by a lot if huge items cancel. The background is also multiplied by every item, and runs of those terms are added up ahead of time, so your arithmetic may overflow on a term or a sum that no row needs.
+
 A call that's refused changes nothing, and fails with a `Problem`:
 
 | Problem | When |
@@ -81,18 +83,20 @@ Memory runs out long before that last limit. Entries that are scattered, or fill
 bench/main.stet times each call. With a million rows and five entries in each, one run took about 8 ms to multiply, 4 to 7 ms for each million reads, and 120 to 240 ms to rebuild. A background that isn't zero made multiplying take 250 to 450 ms.
 
 ## What's proved
-These hold for every size, pattern and layout. The proofs are checked for tables of F64, and other types run the same code.
+These hold for every size, pattern and layout. The proofs are checked for tables of F64, apart from the one about Ints, and other types run the same code.
 - A write changes its own cell and no other. `set` accepts exactly the cells that are stored, and a write or a widening that's refused changes nothing.
 - A cell that's outside the stored shape, or isn't an entry, reads as the background.
 - A new table's entries are exactly the positions that were supplied.
-- Unless you name a layout, a table that's built or rebuilt gets the cheapest: no band, list of diagonals or skyline that holds its entries takes fewer slots. It holds as many values as its price says.
-- Converting, transposing and widening keep every entry and its value, and add none but those that you ask for. They fail only for a position that's outside the table, or a layout that's too large.
-- Each step of a walk gives the next entry of its row or column, and the walk ends only when there are no more.
-- `get`, `set`, and a pattern's `price` and `cheapest` never panic, given enough memory.
+- A pattern's prices follow the table of layouts above. So do the price and the stored cells of a table that's built or rebuilt, and it holds as many values as its price says. shapes/layout.stet states that table for the proofs, apart from the code that works out prices.
+- Unless you name a layout, a table that's built or rebuilt gets the cheapest by those prices, and a tie goes to the one that's listed first. No band, list of diagonals or skyline that holds its entries takes fewer slots. That includes a rebuild by `set_widening`, which leaves the shape alone if the cell is already stored.
+- Converting, transposing and widening keep every entry and its value, and add none but those that you ask for. They fail only for a position that's outside the table, or a layout that needs more than 2^48 values by the table above.
+- Each step of a walk gives the next entry of its row or column, and the walk ends only when there are no more. `pattern()`, `entries` and `entries_by_column` give each entry once, in order, and nothing else.
+- With a background of zero and a vector of finite items, `multiply` gives exactly what adding up each row of a full table from left to right would, rounding included.
+- With any background, `multiply_with` counts each cell of a row once, times its own item, provided that `add` never fails or overflows, its order and grouping don't matter, and adding `zero` changes nothing. Ints with `+%` and `*%` meet those conditions, and give the exact answer whenever it fits in an Int. Floats don't meet them.
+- Making and pricing a pattern, and building, reading, writing, converting, transposing, widening, listing, walking and `multiply` never panic, given enough memory, and their loops all end. For `multiply_with`, that's proved with floats and with Ints that wrap. Your own arithmetic may still panic.
 
 ## What's only tested
-- The values of a product, against adding up every cell. With a background of zero, floats round exactly as they would from left to right in a full table. With any other, the sums are grouped differently, so the last bits may differ.
-- That prices follow the table of layouts above, and how ties are settled.
-- The order of `pattern()`'s positions, and the lists from `entries` and `entries_by_column`.
+- A product of floats when the background isn't zero, or an item is infinite or NaN, on tables of up to 70,000 rows. The tests of a background that counts use whole numbers, whose sums are exact, and nothing bounds the rounding of others.
+- A product with arithmetic that can fail or overflow, such as `+` on Ints, and that its failure reaches you.
 - That widening within a layout keeps every cell that was stored, padding included.
-- Which `Problem` a refusal gives, and that the other calls don't panic. Their indexes are checked at run time.
+- Which `Problem` a refusal gives, and its message.
