@@ -36,6 +36,12 @@ test "a huge item doesn't swallow the background's small ones" {
   expect table.multiply([1e30, 1.0, 2.0])[0] == 3.0
 }
 
+test "converting a table doesn't change its product" {
+  ones = Table(Pattern(4, [at(0, 0), at(0, 2)]), 1.0, :band)
+  vector = each([1e30, -1e30, 1.0, 0.0], [1e308, -1e308, 1e308, -1e308])
+  expect ones.converted(each(Layout.all)).multiply(vector) == ones.multiply(vector)
+}
+
 test "an infinite item gives what a full table would, in every layout" {
   product = springs(chain(4), 0.0, each(Layout.all)).multiply([F64.infinity(), 1.0, 1.0, 1.0])
   expect product[..2] == [F64.infinity(), -F64.infinity()]
