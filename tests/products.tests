@@ -71,6 +71,32 @@ test "any background gives a full table's product" (
   expect table.multiply(vector) == full_product(table, vector)
 }
 
+test "floats give the same product in every layout, whatever the background" (
+  sketch: Sketch,
+  background: F64,
+  cells: [F64; 5],
+  items: [F64; 7],
+) {
+  var table = Table(sketch.pattern(), background)
+  for n, cell in sketch.positions() { table.set(cell.row, cell.column, cells[n % 5]) }
+  vector = items[..sketch.size]
+
+  // These are compared as text, since a NaN isn't equal to itself.
+  expect "{table.converted(each(Layout.all)).multiply(vector)}" == "{table.multiply(vector)}"
+}
+
+// Writes out each row's sum, with brackets that show its order and grouping.
+fn formulas(table: Table<Text>) -> List<Text> {
+  columns = List.filled_by(table.size(), column => column)
+  table.multiply_with(columns, "0", (a, b) => "({a} + {b})", (cell, column) => "{cell}[{column}]")
+}
+
+test "every layout adds a row's terms in the same order and grouping" (sketch: Sketch) {
+  var table = Table(sketch.pattern(), "background")
+  for cell in sketch.positions() { table.set(cell.row, cell.column, "entry") }
+  expect formulas(table.converted(each(Layout.all))) == formulas(table)
+}
+
 test "diagonals are right on each side of a block's edge" {
   size = each(1023, 1024, 1025, 2049)
   offsets = [1 - size, -1020, -1, 0, 1, 1000, size - 1]
