@@ -13,6 +13,7 @@
 4. Converting, transposing and widening never lose, change or invent an entry.
 5. A walk gives me each entry of its row or column once, in order.
 6. Multiplying by a vector gives what the full table would.
+7. A product doesn't depend on the layout, even in its rounding.
 
 ## Other rules
 - A band needn't include the main diagonal, and one with no entries has no values.

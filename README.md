@@ -63,7 +63,7 @@ Rows and columns count from 0. Values can be of any type that can be copied and 
 | `multiply(vector)` | Multiplies a table of floats by a column vector, as if every cell were stored. |
 | `multiply_with(vector, zero, add, times)` | Does so with your own arithmetic, as in `table.multiply_with(vector, 0, (a, b) => a + b, (a, b) => a * b)` for Ints. |
 
-When the background counts in a product, a row's sum isn't grouped from left to right. So floats may round differently from a full table, and from one layout to another, and by a lot if huge items cancel. The background is also multiplied by every item, and runs of those terms are added up ahead of time, so your arithmetic may overflow on a term or a sum that no row needs.
+A product is the same in every layout. But when the background counts, a row isn't added up from left to right. So floats may round differently from a full table, and by a lot if huge items cancel or overflow. The background is also multiplied by every item, and runs of those terms are added up ahead of time, so your arithmetic may overflow on a term or a sum that no row needs.
 
 A call that's refused changes nothing, and fails with a `Problem`:
 
@@ -97,6 +97,7 @@ These hold for every size, pattern and layout. The proofs are checked for tables
 
 ## What's only tested
 - A product of floats when the background isn't zero, or an item is infinite or NaN, on tables of up to 70,000 rows. The tests of a background that counts use whole numbers, whose sums are exact, and nothing bounds the rounding of others.
+- That such a product is the same in every layout, rounding included, on tables of up to 7 rows.
 - A product with arithmetic that can fail or overflow, such as `+` on Ints, and that its failure reaches you.
 - That widening within a layout keeps every cell that was stored, padding included.
 - Which `Problem` a refusal gives, and its message.

@@ -43,6 +43,10 @@ pub fn Table.multiply_with<T: Copy + Owned, Item, Sum: Copy + Owned + Equal, E>(
   add: fn(Sum, Sum) -> Sum fails E,
   times: fn(T, Item) -> Sum fails E,
 ) -> List<Sum> fails Problem | E {
+  spec adds_nothing = every item in vector {
+    times(@background, item) returns term and term == zero
+  }
+
   claim if vector.size != @size() { fails }
   claim if succeeds { result.size == @size() }
 
@@ -52,12 +56,20 @@ pub fn Table.multiply_with<T: Copy + Owned, Item, Sum: Copy + Owned + Equal, E>(
       identical(sum, @row_sum(:all, row, @size(), vector, zero, add, times))
     }
   } by {
-    @counts_every_cell(vector, zero, add, times)
+    if adds_nothing {
+      prove every row in 0..@size() {
+        identical(
+          @row_sum(:all, row, @size(), vector, zero, add, times),
+          @row_sum(:stored, row, @size(), vector, zero, add, times),
+        )
+      } by {
+        @skips_zeros(row, @size(), vector, zero, add, times)
+      }
+    }
   }
 
   // Where the background adds nothing, a row's stored cells are added from left to right.
-  claim if succeeds
-      and every item in vector { times(@background, item) returns term and term == zero } {
+  claim if succeeds and adds_nothing {
     every row, sum in result {
       identical(sum, @row_sum(:stored, row, @size(), vector, zero, add, times))
     }
@@ -65,16 +77,18 @@ pub fn Table.multiply_with<T: Copy + Owned, Item, Sum: Copy + Owned + Equal, E>(
 
   if vector.size != @size() { fail Problem.wrong_length(vector.size) }
   var sums = List.filled(@size(), zero)
-  match @shape {
-    :band(band) => @add_runs(edit sums, vector, row => band.run(row), add, times)
-    :skyline(skyline) => @add_runs(edit sums, vector, row => skyline.run(row), add, times)
-    :diagonals(_) => @add_diagonals(edit sums, vector, add, times)
-  }
 
   // This tests the products and not the background, since zero times infinity isn't zero. Skipping
   // that would make the answer depend on which cells the layout happens to store.
   if vector.any(item => times(@background, item) != zero) {
-    @add_gaps(edit sums, vector, zero, add, times)
+    @add_every_cell(edit sums, vector, zero, add, times)
+    return sums
+  }
+
+  match @shape {
+    :band(band) => @add_runs(edit sums, vector, row => band.run(row), add, times)
+    :skyline(skyline) => @add_runs(edit sums, vector, row => skyline.run(row), add, times)
+    :diagonals(_) => @add_diagonals(edit sums, vector, add, times)
   }
 
   sums
@@ -216,8 +230,9 @@ inline fn Table.add_diagonal<T: Copy + Owned, Item, Sum: Copy + Owned, E>(
   for i in 0..count { block[i] = add(block[i], times(cells[i], items[i])) }
 }
 
-// Adds the cells that aren't stored.
-fn Table.add_gaps<T: Copy + Owned, Item, Sum: Copy + Owned, E>(
+// Adds each row's entries, and the gaps of background around them. Padding is part of a gap, so
+// that a sum is grouped, and floats round, the same way in every layout.
+fn Table.add_every_cell<T: Copy + Owned, Item, Sum: Copy + Owned, E>(
   self,
   edit sums: [Sum],
   vector: [Item],
@@ -228,7 +243,7 @@ fn Table.add_gaps<T: Copy + Owned, Item, Sum: Copy + Owned, E>(
   require sums.size == @size(), vector.size == @size()
   claim if succeeds and is_order_free(add) {
     every row, sum in sums {
-      identical(sum, @row_sum(:unstored, row, @size(), vector, (old sums)[row], add, times))
+      identical(sum, @row_sum(:all, row, @size(), vector, (old sums)[row], add, times))
     }
   }
 
@@ -238,23 +253,25 @@ fn Table.add_gaps<T: Copy + Owned, Item, Sum: Copy + Owned, E>(
     invariant if is_order_free(add) {
       every done, sum in sums {
         end = if done < row { @size() } else { 0 }
-        identical(sum, @row_sum(:unstored, done, end, vector, (old sums)[done], add, times))
+        identical(sum, @row_sum(:all, done, end, vector, (old sums)[done], add, times))
       }
     }
 
     spec start = sums[row]
     edit sum = sums[row]
-    var from: Side = 0
-    while @shape.next_stored(:row(row), from) is some(column) {
+    var walk = @row(row), from: Side = 0
+    while walk.next() is some(entry) {
+      invariant from == walk.step and from <= @size()
       invariant if is_order_free(add) {
-        identical(sum, @row_sum(:unstored, row, from, vector, start, add, times))
+        identical(sum, @row_sum(:all, row, from, vector, start, add, times))
       }
 
       decreases @size() - from
 
-      proof @crosses_gap(row, from, column, vector, terms, start, add, times)
-      background.add_to(edit sum, from, column, add)
-      from = column + 1
+      proof @crosses_gap(row, from, entry.column, vector, terms, start, add, times)
+      background.add_to(edit sum, from, entry.column, add)
+      sum = add(sum, times(entry.value, vector[entry.column]))
+      from = entry.column + 1
     }
 
     proof @crosses_gap(row, from, @size(), vector, terms, start, add, times)

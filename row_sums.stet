@@ -12,13 +12,12 @@ spec fn Table.full_row<T: Float>(self, row: Int, end: Int, vector: [T]) -> T {
 }
 
 // Which of a row's cells a sum takes in.
-internal spec type Cells = all | stored | unstored
+internal spec type Cells = all | stored
 
 spec fn Table.is_among(self, cells: Cells, row: Int, column: Int) -> Bool {
   match cells {
     :all => true
     :stored => @shape.stores(row, column)
-    :unstored => not @shape.stores(row, column)
   }
 }
 

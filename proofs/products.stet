@@ -51,7 +51,7 @@ proof fn Table.skips_diagonals<T: Copy + Owned, Item, Sum: Copy + Owned, E>(
   }
 }
 
-// Cells that aren't stored add `terms`, which is the background times each item.
+// Cells that aren't entries add `terms`, which is the background times each item.
 proof fn Table.crosses_gap<T: Copy + Owned, Item, Sum: Copy + Owned, E>(
   self,
   row: Int,
@@ -64,111 +64,19 @@ proof fn Table.crosses_gap<T: Copy + Owned, Item, Sum: Copy + Owned, E>(
   times: fn(T, Item) -> Sum fails E,
 ) {
   require 0 <= from <= to <= vector.size, terms.size == vector.size
-  require every column in from..to { not @shape.stores(row, column) }
+  require @has_none(:row(row), from, to)
   require every i, item in vector {
     times(@background, item) returns term and identical(term, terms[i])
   }
 
   claim identical(
-    @row_sum(:unstored, row, to, vector, start, add, times),
-    added_up(@row_sum(:unstored, row, from, vector, start, add, times), terms, from, to, add),
+    @row_sum(:all, row, to, vector, start, add, times),
+    added_up(@row_sum(:all, row, from, vector, start, add, times), terms, from, to, add),
   )
   decreases to - from
 
   if from < to {
     @crosses_gap(row, from, to - 1, vector, terms, start, add, times)
-  }
-}
-
-// Both of the ways that `multiply_with` takes give the sum of every cell.
-proof fn Table.counts_every_cell<T: Copy + Owned, Item, Sum: Copy + Owned + Equal, E>(
-  self,
-  vector: [Item],
-  zero: Sum,
-  add: fn(Sum, Sum) -> Sum fails E,
-  times: fn(T, Item) -> Sum fails E,
-) {
-  require is_order_free(add), is_zero(zero, add), vector.size == @size()
-
-  spec adds_nothing = every item in vector {
-    times(@background, item) returns term and term == zero
-  }
-
-  claim every row in 0..@size() {
-    all = @row_sum(:all, row, @size(), vector, zero, add, times)
-    stored = @row_sum(:stored, row, @size(), vector, zero, add, times)
-    identical(all, @row_sum(:unstored, row, @size(), vector, stored, add, times))
-      and (not adds_nothing or identical(all, stored))
-  } by {
-    @splits(row, @size(), vector, zero, add, times)
-    if adds_nothing { @skips_zeros(row, @size(), vector, zero, add, times) }
-  }
-}
-
-// A row can be added in two passes, with its stored cells first.
-proof fn Table.splits<T: Copy + Owned, Item, Sum: Copy + Owned, E>(
-  self,
-  row: Int,
-  end: Int,
-  vector: [Item],
-  start: Sum,
-  add: fn(Sum, Sum) -> Sum fails E,
-  times: fn(T, Item) -> Sum fails E,
-) {
-  require is_order_free(add), end <= vector.size
-  claim identical(
-    @row_sum(:all, row, end, vector, start, add, times),
-    @row_sum(
-      :unstored,
-      row,
-      end,
-      vector,
-      @row_sum(:stored, row, end, vector, start, add, times),
-      add,
-      times,
-    ),
-  )
-  decreases end
-
-  if end > 0 {
-    @splits(row, end - 1, vector, start, add, times)
-    if times(@get(row, end - 1), vector[end - 1]) returns term {
-      @adds_early(
-        row,
-        end - 1,
-        vector,
-        @row_sum(:stored, row, end - 1, vector, start, add, times),
-        term,
-        add,
-        times,
-      )
-    }
-  }
-}
-
-// A term can be added before the cells that aren't stored, or after them.
-proof fn Table.adds_early<T: Copy + Owned, Item, Sum: Copy + Owned, E>(
-  self,
-  row: Int,
-  end: Int,
-  vector: [Item],
-  start: Sum,
-  term: Sum,
-  add: fn(Sum, Sum) -> Sum fails E,
-  times: fn(T, Item) -> Sum fails E,
-) {
-  require is_order_free(add), end <= vector.size
-  claim identical(
-    @row_sum(:unstored, row, end, vector, added(start, term, add), add, times),
-    added(@row_sum(:unstored, row, end, vector, start, add, times), term, add),
-  )
-  decreases end
-
-  if end > 0 {
-    @adds_early(row, end - 1, vector, start, term, add, times)
-    if times(@get(row, end - 1), vector[end - 1]) returns last {
-      regroup(@row_sum(:unstored, row, end - 1, vector, start, add, times), term, last, add)
-    }
   }
 }
 
