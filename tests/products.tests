@@ -71,6 +71,27 @@ test "any background gives a full table's product" (
   expect table.multiply(vector) == full_product(table, vector)
 }
 
+// Spans some 75 orders of magnitude, so a term can swallow another, but no sum overflows.
+fn spread(seed: i8) -> F64 { F64(seed) / 7.0 * 0.5.powi(Int(seed) % 64 * 2) }
+
+test "with any background, a row is off by no more than rounding its own terms allows" (
+  sketch: Sketch,
+  background: i8,
+  cells: [i8; 5],
+  items: [i8; 7],
+) {
+  var table = Table(sketch.pattern(), spread(background))
+  for n, cell in sketch.positions() { table.set(cell.row, cell.column, spread(cells[n % 5])) }
+  vector = items[..sketch.size].map(spread)
+  full = full_product(table, vector)
+  for row, sum in table.multiply(vector) {
+    sizes = List.filled_by(sketch.size, column => (table.get(row, column) * vector[column]).abs())
+
+    // Each addition, on each side, rounds by at most half an epsilon.
+    expect (sum - full[row]).abs() <= F64(sketch.size) * F64.epsilon() * sizes.sum()
+  }
+}
+
 test "floats give the same product in every layout, whatever the background" (
   sketch: Sketch,
   background: F64,
