@@ -166,3 +166,15 @@ test "a failure in a caller's arithmetic reaches the caller" {
   expect checked_product(table, [1, 0, 2]) == [100, 334, 244]
   expect checked_product(table, [1, Int.max_value(), 2]) fails Overflow {}
 }
+
+test "a failure reaches the caller when the background counts too" {
+  var table = Table(Pattern(4, [at(0, 0)]), 2, each(Layout.all))
+  table.set(0, 0, 9)
+  expect checked_product(table, [1, 2, 3, 4]) == [27, 20, 20, 20]
+
+  // These overflow in an entry's term, the background's term, two of those, and a whole row.
+  fifth = Int.max_value() / 5
+  vector =
+    each([fifth, 0, 0, 0], [0, 1, 0, 3 * fifth], [0, 0, 2 * fifth, fifth], [0, fifth, 0, 2 * fifth])
+  expect checked_product(table, vector) fails Overflow {}
+}
