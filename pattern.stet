@@ -28,6 +28,7 @@ pub fn Pattern.price(self, layout: Layout) -> Price {
   claim terminates
   claim result.values == layout.values(@size, @positions)
   claim result.index == layout.index(@size, @positions)
+  claim result.slots() == layout.slots(@size, @positions)
 
   Shape.covering(layout, @size, @positions).price()
 }
