@@ -3,8 +3,11 @@
 ## Open questions about the spec
 - **What is an entry?** Here it's a position that the user supplied or wrote to, whatever it holds. So a position that still holds the background value survives a conversion and can be written afterward. Telling entries from padding takes one bit beside each value, which is counted as part of its slot.
 - **May widening change the layout?** Here it takes the cheapest layout for all of the entries, since one far corner would turn a narrow band into a full table. If that's another layout, a cell that was only padding may no longer be stored. A caller who wants to keep the layout, and with it every stored cell, names it.
+- **Must every widening be as tight as it can be?** Here it is, as the spec asks for the fewest slots. But a half-filled chain is cheapest as a skyline, which has no room for the next row, so filling an empty table with `set_widening` takes n² steps. The alternative is to leave room to grow, so that a table isn't the smallest until it's converted.
+- **Should a rebuild refuse to grow a table enormously?** Here it only refuses what no list could hold. So transposing a table of a million rows, one of them full, runs out of memory and stops the program. The alternative is a limit on slots that the caller passes.
 - **Does the background count in a product?** Here it does, as it would in a full table, so that the answer doesn't depend on the layout.
-- **How exact is rule 6 when the background counts?** Here the same terms are added, but in another grouping, which keeps a product from taking n² steps. So floats can round differently: a background of 1 times `[1, 1e30, -1e30]` gives 1, where adding from left to right gives 0. And Ints can overflow in a partial sum that no row needs, as with a background of 1, zeros on the main diagonal of 2 rows, and a vector of two `Int.max_value()`s. Ints that wrap give the exact answer.
+- **How exact is rule 6 for floats when the background counts?** Here the same terms are added, but in another order and grouping, which keeps a product from taking n² steps. A table with no entries and a background of 1, times `[0, 1, 1e30, -1e30]`, gives 1, where adding from left to right gives 0. Times `[-1e308, 0, 1e308, 1e308]`, it gives Infinity instead of 1e308.
+- **May a product overflow on a term or a sum that no row needs?** Here it may, since the background's terms are all added up ahead of time. With plain Ints, a background of 1 and zeros on the main diagonal of 2 rows, `[Int.max_value(), 1]` panics, though the answer fits. Ints that wrap give the exact answer. The alternative is to work out each term and sum when a row first needs it, which takes more memory and a check at each step.
 
 ## Rules that must always hold
 1. A write never lands in another cell, and one that's refused changes nothing.

@@ -61,7 +61,7 @@ Rows and columns count from 0. Values can be of any type that can be copied and 
 | `entries()`, `entries_by_column()` | List every entry. |
 | `converted(layout)`, `transposed(layout)` | Return a new table. |
 | `multiply(vector)` | Multiplies a table of floats by a column vector, as if every cell were stored. |
-| `multiply_with(vector, zero, add, times)` | Does so with your own arithmetic, as in `table.multiply_with(vector, 0, (a, b) => a + b, (a, b) => a * b)` for Ints. |
+| `multiply_with(vector, zero, add, times)` | Does so with your own arithmetic, as in `table.multiply_with(vector, 0, (a, b) => a + b, (a, b) => a * b)` for Ints. A sum's order and grouping mustn't matter to `add`, and adding `zero` has to change nothing. |
 
 A product is the same in every layout. But when the background counts, a row isn't added up from left to right. So floats may round differently from a full table, and by a lot if huge items cancel or overflow. The background is also multiplied by every item, and runs of those terms are added up ahead of time, so your arithmetic may overflow on a term or a sum that no row needs.
 
@@ -75,10 +75,14 @@ A call that's refused changes nothing, and fails with a `Problem`:
 | `:wrong_length(length)` | The vector doesn't have one item for each column. |
 | `:too_large(values)` | The layout needs more than the 2^48 values that a list can hold. |
 
-Memory runs out long before that last limit. Entries that are scattered, or fill a long column, can take about n² slots in every layout, so if you aren't sure of a pattern, price it before you build, widen or transpose.
+Memory runs out long before that last limit. Entries that are scattered, or fill a long column, can take about n² slots in every layout, and running out stops the program. So if you aren't sure of a pattern, price it before you build, widen or transpose.
 
 ## Speed
 `get` and `set` take constant time, apart from a binary search among the diagonals. Converting, transposing and widening rebuild the table, so give `widen` all of your new positions at once. A skyline's column walk asks each row that's within reach of its longest, so use `entries_by_column` to go through every column.
+
+Don't fill an empty table with `set_widening`, since it may rebuild for nearly every row. A chain of 100,000 links took almost three minutes that way. Supply the positions first, as in the example. If you know that the entries form a band, you can pass `:band` instead, which filled a million links in under a second.
+
+Empty rows aren't free. Listing and rebuilding visit every row, and pricing a skyline takes at least 8 bytes for every row. `cheapest` prices one too, unless another layout costs no more than a skyline's index.
 
 bench/main.stet times each call. With a million rows and five entries in each, one run took about 8 ms to multiply, 4 to 7 ms for each million reads, and 120 to 240 ms to rebuild. A background that isn't zero made multiplying take 250 to 450 ms.
 
@@ -92,12 +96,12 @@ These hold for every size, pattern and layout. The proofs are checked for tables
 - Converting, transposing and widening keep every entry and its value, and add none but those that you ask for. They fail only for a position that's outside the table, or a layout that needs more than 2^48 values by the table above.
 - Each step of a walk gives the next entry of its row or column, and the walk ends only when there are no more. `pattern()`, `entries` and `entries_by_column` give each entry once, in order, and nothing else.
 - With a background of zero and a vector of finite items, `multiply` gives exactly what adding up each row of a full table from left to right would, rounding included.
-- With any background, `multiply_with` counts each cell of a row once, times its own item, provided that `add` never fails or overflows, its order and grouping don't matter, and adding `zero` changes nothing. Ints with `+%` and `*%` meet those conditions, and give the exact answer whenever it fits in an Int. Floats don't meet them.
+- With any background, `multiply_with` on Ints with `+%` and `*%` counts each cell of a row once, times its own item, and gives the exact answer whenever it fits in an Int. Other arithmetic runs the same code, but isn't proved.
 - Making and pricing a pattern, and building, reading, writing, converting, transposing, widening, listing, walking and `multiply` never panic, given enough memory, and their loops all end. For `multiply_with`, that's proved with floats and with Ints that wrap. Your own arithmetic may still panic.
 
 ## What's only tested
-- A product of floats when the background isn't zero, or an item is infinite or NaN, on tables of up to 70,000 rows. The tests of a background that counts use whole numbers, whose sums are exact, and nothing bounds the rounding of others.
-- That such a product is the same in every layout, rounding included, on tables of up to 7 rows.
-- A product with arithmetic that can fail or overflow, such as `+` on Ints, and that its failure reaches you.
+- A product of floats when the background isn't zero, or an item is infinite or NaN, on tables of up to 70,000 rows. The large tests use whole numbers, whose sums are exact.
+- That such a product is the same in every layout, and that unless a sum overflows, a row of n terms is within n epsilons of a full table's, relative to the total size of its terms. Both are tested on up to 7 rows.
+- A product with any other arithmetic, such as `+` on Ints, and that its failure reaches you.
 - That widening within a layout keeps every cell that was stored, padding included.
 - Which `Problem` a refusal gives, and its message.
