@@ -1,13 +1,8 @@
 # Notes
 
 ## Open questions about the spec
-- **What is an entry?** Here it's a position that the user supplied or wrote to, whatever it holds. So a position that still holds the background value survives a conversion and can be written afterward. Telling entries from padding takes one bit beside each value, which is counted as part of its slot.
-- **May widening change the layout?** Here it takes the cheapest layout for all of the entries, since one far corner would turn a narrow band into a full table. If that's another layout, a cell that was only padding may no longer be stored. A caller who wants to keep the layout, and with it every stored cell, names it.
-- **Must every widening be as tight as it can be?** Here it is, as the spec asks for the fewest slots. But a half-filled chain is cheapest as a skyline, which has no room for the next row, so filling an empty table with `set_widening` takes n² steps. The alternative is to leave room to grow, so that a table isn't the smallest until it's converted.
-- **Should a rebuild refuse to grow a table enormously?** Here it only refuses what no list could hold. So transposing a table of a million rows, one of them full, runs out of memory and stops the program. The alternative is a limit on slots that the caller passes.
-- **Does the background count in a product?** Here it does, as it would in a full table, so that the answer doesn't depend on the layout.
-- **How exact is rule 6 for floats when the background counts?** Here the same terms are added, but in another order and grouping, which keeps a product from taking n² steps. A table with no entries and a background of 1, times `[0, 1, 1e30, -1e30]`, gives 1, where adding from left to right gives 0. Times `[-1e308, 0, 1e308, 1e308]`, it gives Infinity instead of 1e308.
-- **May a product overflow on a term or a sum that no row needs?** Here it may, since the background's terms are all added up ahead of time. With plain Ints, a background of 1 and zeros on the main diagonal of 2 rows, `[Int.max_value(), 1]` panics, though the answer fits. Ints that wrap give the exact answer. The alternative is to work out each term and sum when a row first needs it, which takes more memory and a check at each step.
+- **May the layout decide whether a system fits its limit?** Here it doesn't. A system keeps just the entries of the free rows that aren't zero, at two slots each, so it takes the same slots in every layout. The alternative is to keep a copy of the table, which is smaller for a full band, and far larger for a ring that's stored as one.
+- **Which refusal comes first, if several apply?** Here preparing looks at the background, then the held unknowns, then the entries. After those it gives the limit or an undetermined unknown, whichever it meets first. Solving looks at the length, then the items, then the tolerance.
 
 ## Rules that must always hold
 1. A write never lands in another cell, and one that's refused changes nothing.
@@ -15,13 +10,34 @@
 3. I get the layout with the fewest slots, counting its index, and it has room for every position that I supplied.
 4. Converting, transposing and widening never lose, change or invent an entry.
 5. A walk gives me each entry of its row or column once, in order.
-6. Multiplying by a vector gives what the full table would.
+6. Multiplying by a vector gives what the full table would, apart from the rounding and the overflow that the settled rules allow.
 7. A product doesn't depend on the layout, even in its rounding.
+8. Any answer that I get is finite, keeps my held values exactly, and, multiplied by the table as it was when prepared, gives back each free row's load within my tolerance.
+9. An answer doesn't depend on the layout, even in its rounding.
+10. Preparing and solving never change the table, and no solve, refused or not, affects a later one.
 
 ## Other rules
+The owner has settled these seven, and README.md gives their limits.
+- An entry is a position that the user supplied or wrote to, whatever it holds. The bit that tells it from padding counts as part of its slot.
+- Widening takes the cheapest layout for all of the entries, unless one is named. In another layout, a cell that was only padding may no longer be stored.
+- Every widening is as tight as it can be, and leaves no room to grow, even though filling an empty table with `set_widening` then takes n² steps.
+- A rebuild only refuses what no list could hold. It takes no limit on slots, and may run out of memory.
+- The background counts in a product, as it would in a full table.
+- When the background counts, floats are added in another order and grouping than from left to right, so they may round or overflow differently.
+- When the background counts, a product may overflow on a term or a sum that no row needs.
+
+Of tables:
 - A band needn't include the main diagonal, and one with no entries has no values.
 - A layout that's named isn't remembered, so the next rebuild takes the cheapest unless it's named again.
 - `set_widening` leaves the layout alone if the cell is already stored, even if it names another.
 - Writing the background to a cell makes it an entry like any other. Nothing removes an entry.
 - A row or a column that's outside the table is walked as empty.
 - An infinite or NaN item in a vector reaches every row of the product, as in a full table, since zero times either is NaN.
+
+Of solving:
+- A background of -0 is zero, and a tolerance of -0 isn't negative.
+- An infinite or NaN entry is refused even in a held row, which solving never reads.
+- If several held unknowns are outside the table, the first in the list is named.
+- An infinite tolerance accepts any finite misfit.
+- A misfit is worked out in the table's own floats. A held row has none, so its reaction may overflow without a refusal.
+- Every system takes some slots, so a limit of 0 or less is always refused.
