@@ -19,3 +19,15 @@ pub Problem is Shown {
     }
   }
 }
+
+// Why a table couldn't be prepared for solving.
+pub type PrepareProblem =
+  | undetermined(Int)  // The free rows don't determine this unknown.
+
+pub PrepareProblem is Shown {
+  fn text(self) -> Text {
+    match self {
+      :undetermined(unknown) => "the free rows don't determine unknown {unknown}"
+    }
+  }
+}

@@ -1,0 +1,92 @@
+// Gaussian elimination with row exchanges. It does a full table's arithmetic in the same order, but
+// skips the zeros, so its time and slots follow the cells that fill in and not the width of a band.
+// That keeps a ring as cheap as a chain.
+import ./lines { Cell, Lines }
+import ./position { Side }
+import ./problem { PrepareProblem }
+
+// Step k eliminates unknown k. Rows are never moved, so each step says which row was its pivot's.
+pub type Factors<T: Float + Ordered> {
+  pivots: List<Cell<T>>,
+  lower: Lines<T>,  // For each step, the multiple of its pivot's row that other rows lost.
+  upper: Lines<T>,  // For each step, what its column has in the rows of earlier steps, by step.
+}
+
+// Eliminates a table a column at a time. A column isn't touched until its turn, and then catches up
+// on just the earlier steps that reach it.
+pub fn Factors.new(size: Side, columns: Lines<T>) -> Factors<T> fails PrepareProblem {
+  var factors = Factors<T> { pivots: [], lower: Lines(), upper: Lines() }
+  var column = Column<T>(size), above = List<Cell<T>>(), below = List<Cell<T>>()
+  for step in 0..size {
+    above.clear()
+    below.clear()
+    for cell in columns.line(step) { column.add(cell.index, cell.value) }
+    while column.take_next() is some(cell) {
+      if cell.value == T(0) { continue }
+      if column.steps[cell.index] is some(earlier) {
+        above.push(Cell { index: earlier, value: cell.value })
+        for lost in factors.lower.line(earlier) { column.add(lost.index, -lost.value * cell.value) }
+      } else {
+        below.push(cell)
+      }
+    }
+
+    // Only an exact zero is no pivot. Any threshold would refuse some table for its units.
+    pivot = below.remove(below.find_max_by(cell => cell.value.abs()) else fail :undetermined(step))
+    for edit cell in below { cell.value /= pivot.value }
+    column.steps[pivot.index] = step
+    factors.pivots.push(pivot)
+    factors.lower.push(below)
+    factors.upper.push(above)
+  }
+
+  factors
+}
+
+// Returns the unknowns for which the table gives these loads, apart from rounding.
+pub fn Factors.solve(self, take loads: List<T>) -> List<T> {
+  var unknowns = List<T>()
+  for step, pivot in @pivots {
+    load = loads[pivot.index]
+    for cell in @lower.line(step) { loads[cell.index] -= cell.value * load }
+    unknowns.push(load)
+  }
+
+  for step, pivot in reverse @pivots {
+    unknown = unknowns[step] / pivot.value
+    for cell in @upper.line(step) { unknowns[cell.index] -= cell.value * unknown }
+    unknowns[step] = unknown
+  }
+
+  unknowns
+}
+
+// The column that's being eliminated. Its cells come out in the order of the steps that their rows
+// were pivots of, so each is final when it's taken. The other rows follow, from top to bottom.
+type Column<T: Float + Ordered> {
+  steps: List<Side?>,  // For each row, the step that it was the pivot of.
+  values: List<T?>,    // For each row, its value if it's in the queue.
+  queue: Heap<Turn>,
+}
+
+type Turn { rank: Int, row: Side }
+
+fn is_sooner(a: Turn, b: Turn) -> Bool { a.rank < b.rank }
+
+fn Column.new(size: Side) -> Column<T> {
+  Column { steps: List.filled(size, none), values: List.filled(size, none), queue: Heap() }
+}
+
+fn Column.add(edit self, row: Side, amount: T) {
+  if @values[row] is some(value) {
+    @values[row] = value + amount
+  } else {
+    @values[row] = amount
+    @queue.push(Turn { rank: @steps[row] else (@steps.size + row), row }, is_sooner)
+  }
+}
+
+fn Column.take_next(edit self) -> Cell<T>? {
+  row = (try @queue.pop(is_sooner)).row
+  Cell { index: row, value: @values[row].take() else panic("a row in the queue has a value") }
+}
