@@ -9,6 +9,7 @@ import ./problem
 import ./shapes/layout
 import ./shapes/shape
 import ./storage
+import ./solving
 
 pub type Table<T: Copy + Owned> = storage.Table<T>
 pub type Walk<T: Copy + Owned> = storage.Walk<T>
@@ -19,3 +20,7 @@ pub type Pattern = pattern.Pattern
 pub type Layout = layout.Layout
 pub type Price = shape.Price
 pub type Problem = problem.Problem
+pub type System<T: Float + Ordered> = solving.System<T>
+pub type PrepareProblem = problem.PrepareProblem
+pub type SolveProblem = problem.SolveProblem
+pub type Misfit = problem.Misfit

@@ -13,14 +13,21 @@ pub type Factors<T: Float + Ordered> {
 }
 
 // Eliminates a table a column at a time. A column isn't touched until its turn, and then catches up
-// on just the earlier steps that reach it.
-pub fn Factors.new(size: Side, columns: Lines<T>) -> Factors<T> fails PrepareProblem {
+// on just the earlier steps that reach it. A held unknown's row has to be empty. Its column counts
+// as just a 1 in that row, which sets it apart from the free ones.
+pub fn Factors.new(columns: Lines<T>, is_held: [Bool]) -> Factors<T> fails PrepareProblem {
+  size = Side(columns.size())
   var factors = Factors<T> { pivots: [], lower: Lines(), upper: Lines() }
   var column = Column<T>(size), above = List<Cell<T>>(), below = List<Cell<T>>()
   for step in 0..size {
     above.clear()
     below.clear()
-    for cell in columns.line(step) { column.add(cell.index, cell.value) }
+    if is_held[step] {
+      column.add(step, T(1))
+    } else {
+      for cell in columns.line(step) { column.add(cell.index, cell.value) }
+    }
+
     while column.take_next() is some(cell) {
       if cell.value == T(0) { continue }
       if column.steps[cell.index] is some(earlier) {

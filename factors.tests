@@ -7,7 +7,7 @@ fn factors_of(rows: [List<F64>]) -> Factors<F64> {
     columns.push(cells.filter(cell => cell.value != 0.0))
   }
 
-  Factors(Side(rows.size), columns)
+  Factors(columns, List.filled(rows.size, false))
 }
 
 test "rows are exchanged for a zero or a tiny pivot" {

@@ -17,3 +17,22 @@ pub fn Lines.push(edit self, line: [Cell<T>]) {
   @cells.extend(line)
   @starts.push(@cells.size)
 }
+
+// Returns the columns of these rows. It counts each column's cells first, so that they can go
+// straight to their places.
+pub fn Lines.transposed(self) -> Lines<T> {
+  var starts = List.filled(@starts.size, Size(0))
+  for cell in @cells { starts[cell.index] += 1 }
+  for i in 1..starts.size { starts[i] += starts[i - 1] }
+
+  // Each column is filled from its end, which leaves `starts` at its start.
+  var cells = List.filled(@cells.size, Cell { index: 0, value: T(0) })
+  for row in reverse 0..@size() {
+    for cell in @line(row) {
+      starts[cell.index] -= 1
+      cells[starts[cell.index]] = Cell { index: row, value: cell.value }
+    }
+  }
+
+  Lines { starts, cells }
+}

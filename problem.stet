@@ -22,12 +22,42 @@ pub Problem is Shown {
 
 // Why a table couldn't be prepared for solving.
 pub type PrepareProblem =
-  | undetermined(Int)  // The free rows don't determine this unknown.
+  | background_not_zero
+  | held_outside_table(Int)
+  | entry_not_finite(Position)  // This is the first such entry, in row order.
+  | undetermined(Int)           // The free rows don't determine this unknown.
 
 pub PrepareProblem is Shown {
   fn text(self) -> Text {
     match self {
+      :background_not_zero => "a table can only be solved if its background is zero"
+      :held_outside_table(unknown) => "held unknown {unknown} is outside the table"
+      :entry_not_finite(at) => "row {at.row}, column {at.column} is infinite or NaN"
       :undetermined(unknown) => "the free rows don't determine unknown {unknown}"
+    }
+  }
+}
+
+// How far a free row of the table times an answer is from that row's load.
+pub data Misfit { row: Int, amount: F64 }
+
+// Why a prepared system gave no answer.
+pub type SolveProblem =
+  | wrong_length(Int)     // The list has this many items, and not one for each row.
+  | item_not_finite(Int)  // This is the first such item.
+  | bad_tolerance
+  | not_finite      // The answer or a misfit overflowed.
+  | misfit(Misfit)  // This is the largest, and the first of equals.
+
+pub SolveProblem is Shown {
+  fn text(self) -> Text {
+    match self {
+      :wrong_length(length) => "a list of {length} items doesn't have one for each row"
+      :item_not_finite(item) => "item {item} is infinite or NaN"
+      :bad_tolerance => "a tolerance can't be negative or NaN"
+      :not_finite => "the answer or a misfit is infinite or NaN"
+      :misfit(worst) =>
+        "row {worst.row} misses its load by {worst.amount}, which is over the tolerance"
     }
   }
 }

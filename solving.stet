@@ -1,0 +1,106 @@
+// A table that's been prepared, so that it can be solved for many sets of loads.
+import ./factors { Factors }
+import ./lines { Cell, Lines }
+import ./position { Position }
+import ./problem { Misfit, PrepareProblem, SolveProblem }
+import ./storage { Table }
+
+pub type System<T: Float + Ordered> {
+  is_held: List<Bool>,
+  rows: Lines<T>,  // The table's free rows, to check each answer against. A held row is empty.
+  factors: Factors<T>,
+}
+
+// Prepares a table for solving. `held` lists the unknowns whose values will be given, in any order,
+// and they may repeat. Later changes to the table don't affect the system.
+pub fn System.prepare(table: Table<T>, held: [Int] = []) -> System<T> fails PrepareProblem {
+  size = table.size()
+  if table.background != T(0) { fail :background_not_zero }
+  for unknown in held {
+    if not 0 <= unknown < size { fail :held_outside_table(unknown) }
+  }
+
+  for row in 0..size {
+    for entry in table.row(row) {
+      if not entry.value.is_finite() {
+        fail :entry_not_finite(Position { row, column: entry.column })
+      }
+    }
+  }
+
+  var is_held = List.filled(size, false)
+  for unknown in held { is_held[unknown] = true }
+  rows = free_rows(table, is_held)
+  factors = Factors(rows.transposed(), is_held)
+  System { is_held, rows, factors }
+}
+
+// Walks give the same entries in every layout, so nothing after this can depend on it.
+fn free_rows<T: Float + Ordered>(table: Table<T>, is_held: [Bool]) -> Lines<T> {
+  var rows = Lines<T>(), cells = List<Cell<T>>()
+  for row in 0..table.size() {
+    cells.clear()
+    if not is_held[row] {
+      for entry in table.row(row) {
+        if entry.value != T(0) { cells.push(Cell { index: entry.column, value: entry.value }) }
+      }
+    }
+
+    rows.push(cells)
+  }
+
+  rows
+}
+
+// Returns every unknown. `given` has an item for each row: its load if its unknown is free, or else
+// that unknown's value. No free row of the table times the answer is further than `tolerance` from
+// its load.
+pub fn System.solve(self, given: [T], tolerance: T) -> List<T> fails SolveProblem {
+  if given.size != @is_held.size { fail :wrong_length(given.size) }
+  if given.find_where(item => not item.is_finite()) is some(i) { fail :item_not_finite(i) }
+  if tolerance.is_nan() or tolerance < T(0) { fail :bad_tolerance }
+
+  var answer = @factors.solve(@free_loads(given))
+  for row, is_held in @is_held {
+    if is_held { answer[row] = given[row] }
+  }
+
+  @check(answer, given, tolerance)
+  answer
+}
+
+// Returns what's left of each load for the free unknowns to balance.
+fn System.free_loads(self, given: [T]) -> List<T> {
+  List.filled_by(given.size, row => {
+    var load = given[row]
+    for cell in @rows.line(row) {
+      if @is_held[cell.index] { load -= cell.value * given[cell.index] }
+    }
+
+    load
+  })
+}
+
+// Refuses an answer that isn't finite, or whose largest misfit exceeds the tolerance.
+fn System.check(self, answer: [T], given: [T], tolerance: T) fails SolveProblem {
+  if answer.any(unknown => not unknown.is_finite()) { fail :not_finite }
+  var worst_row = 0, worst = T(0)
+  for row, is_held in @is_held {
+    if is_held { continue }
+    misfit = (given[row] - dot(@rows.line(row), answer)).abs()
+    if not misfit.is_finite() { fail :not_finite }
+    if misfit > worst {
+      worst_row = row
+      worst = misfit
+    }
+  }
+
+  if worst > tolerance { fail :misfit(Misfit { row: worst_row, amount: F64(worst) }) }
+}
+
+// This adds from left to right, so that it rounds just as `Table.multiply` does.
+fn dot<T: Float + Ordered>(cells: [Cell<T>], vector: [T]) -> T {
+  var sum = T(0)
+  for cell in cells { sum += cell.value * vector[cell.index] }
+  sum
+}

@@ -1,0 +1,53 @@
+// Tables of floats that the tests of solving use.
+import banded { Layout, Pattern, Position, SolveProblem, System, Table }
+import ./samples { at, cells_of }
+
+// A 0 isn't an entry.
+pub fn table_of(rows: [List<F64>], layout: Layout? = none) -> Table<F64> {
+  positions = cells_of(rows.size).filter(cell => rows[cell.row][cell.column] != 0.0)
+  var table = Table(Pattern(rows.size, positions), 0.0, layout)
+  for cell in positions {
+    table.set(cell.row, cell.column, rows[cell.row][cell.column])
+  }
+
+  table
+}
+
+pub fn springs(layout: Layout) -> Table<F64> {
+  table_of([[2.0, -1.0, 0.0], [-1.0, 2.0, -1.0], [0.0, -1.0, 2.0]], layout)
+}
+
+const element: [[F64; 4]; 4] = [
+  [12.0, 6.0, -12.0, 6.0],
+  [6.0, 4.0, -6.0, 2.0],
+  [-12.0, -6.0, 12.0, -6.0],
+  [6.0, 2.0, -6.0, 4.0],
+]
+
+// Each node has two unknowns, its deflection and its slope.
+pub fn beam(elements: Int, layout: Layout? = none) -> Table<F64> {
+  var positions = List<Position>()
+  for e in 0..elements {
+    for cell in cells_of(4) { positions.push(at(2 * e + cell.row, 2 * e + cell.column)) }
+  }
+
+  var table = Table(Pattern(2 * elements + 2, positions), 0.0, layout)
+  for n, cell in positions {
+    sum = table.get(cell.row, cell.column) + element[n / 4 % 4][n % 4]
+    table.set(cell.row, cell.column, sum)
+  }
+
+  table
+}
+
+pub fn is_close(answer: [F64], expected: [F64]) -> Bool {
+  answer.size == expected.size
+    and List.filled_by(answer.size, i => (answer[i] - expected[i]).abs()).all(gap => gap <= 1e-9)
+}
+
+pub fn bits_of(items: [F64]) -> List<u64> { items.map(item => item.bits()) }
+
+pub fn refusal(system: System<F64>, given: [F64], tolerance: F64) -> SolveProblem? {
+  _ = system.solve(given, tolerance) catch problem { return problem }
+  none
+}
