@@ -15,7 +15,9 @@ pub type Factors<T: Float + Ordered> {
 // Eliminates a table a column at a time. A column isn't touched until its turn, and then catches up
 // on just the earlier steps that reach it. A held unknown's row has to be empty. Its column counts
 // as just a 1 in that row, which sets it apart from the free ones.
-pub fn Factors.new(columns: Lines<T>, is_held: [Bool]) -> Factors<T> fails PrepareProblem {
+// It gives up as soon as it has more slots than `room`.
+pub fn Factors.new(columns: Lines<T>, is_held: [Bool], room: Int) -> Factors<T>
+    fails PrepareProblem {
   size = Side(columns.size())
   var factors = Factors<T> { pivots: [], lower: Lines(), upper: Lines() }
   var column = Column<T>(size), above = List<Cell<T>>(), below = List<Cell<T>>()
@@ -45,10 +47,13 @@ pub fn Factors.new(columns: Lines<T>, is_held: [Bool]) -> Factors<T> fails Prepa
     factors.pivots.push(pivot)
     factors.lower.push(below)
     factors.upper.push(above)
+    if factors.slots() > room { fail :over_limit }
   }
 
   factors
 }
+
+pub fn Factors.slots(self) -> Int { 2 * @pivots.size + @lower.slots() + @upper.slots() }
 
 // Returns the unknowns for which the table gives these loads, apart from rounding.
 pub fn Factors.solve(self, take loads: List<T>) -> List<T> {

@@ -7,7 +7,7 @@ fn factors_of(rows: [List<F64>]) -> Factors<F64> {
     columns.push(cells.filter(cell => cell.value != 0.0))
   }
 
-  Factors(columns, List.filled(rows.size, false))
+  Factors(columns, List.filled(rows.size, false), Int.max_value())
 }
 
 test "rows are exchanged for a zero or a tiny pivot" {

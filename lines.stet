@@ -13,6 +13,11 @@ pub fn Lines.size(self) -> Int { @starts.size - 1 }
 
 pub fn Lines.line(self, i: Int) -> [Cell<T>] { @cells[@starts[i]..@starts[i + 1]] }
 
+pub fn Lines.cell_count(self) -> Int { @cells.size }
+
+// A cell takes two slots, for its index and its value.
+pub fn Lines.slots(self) -> Int { @starts.size + 2 * @cells.size }
+
 pub fn Lines.push(edit self, line: [Cell<T>]) {
   @cells.extend(line)
   @starts.push(@cells.size)

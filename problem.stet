@@ -25,6 +25,7 @@ pub type PrepareProblem =
   | background_not_zero
   | held_outside_table(Int)
   | entry_not_finite(Position)  // This is the first such entry, in row order.
+  | over_limit                  // The system needs more slots than the caller allowed.
   | undetermined(Int)           // The free rows don't determine this unknown.
 
 pub PrepareProblem is Shown {
@@ -33,6 +34,7 @@ pub PrepareProblem is Shown {
       :background_not_zero => "a table can only be solved if its background is zero"
       :held_outside_table(unknown) => "held unknown {unknown} is outside the table"
       :entry_not_finite(at) => "row {at.row}, column {at.column} is infinite or NaN"
+      :over_limit => "the system needs more slots than its limit"
       :undetermined(unknown) => "the free rows don't determine unknown {unknown}"
     }
   }

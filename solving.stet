@@ -13,7 +13,9 @@ pub type System<T: Float + Ordered> {
 
 // Prepares a table for solving. `held` lists the unknowns whose values will be given, in any order,
 // and they may repeat. Later changes to the table don't affect the system.
-pub fn System.prepare(table: Table<T>, held: [Int] = []) -> System<T> fails PrepareProblem {
+// One that needs more slots than `limit` is refused before it takes much more memory than that.
+pub fn System.prepare(table: Table<T>, held: [Int] = [], limit: Int = Int.max_value()) -> System<T>
+    fails PrepareProblem {
   size = table.size()
   if table.background != T(0) { fail :background_not_zero }
   for unknown in held {
@@ -28,15 +30,24 @@ pub fn System.prepare(table: Table<T>, held: [Int] = []) -> System<T> fails Prep
     }
   }
 
+  // Every row has a flag, a pivot and its index, and a start in each of three lists of lines.
+  least = 6 * size + 3
+  if least > limit { fail :over_limit }
+
   var is_held = List.filled(size, false)
   for unknown in held { is_held[unknown] = true }
-  rows = free_rows(table, is_held)
-  factors = Factors(rows.transposed(), is_held)
+  rows = free_rows(table, is_held, (limit - least) / 2)
+  factors = Factors(rows.transposed(), is_held, limit - size - rows.slots())
   System { is_held, rows, factors }
 }
 
+// The slots that the system takes, counting its indexes and what it keeps of the table. They're the
+// same for every layout.
+pub fn System.slots(self) -> Int { @is_held.size + @rows.slots() + @factors.slots() }
+
 // Walks give the same entries in every layout, so nothing after this can depend on it.
-fn free_rows<T: Float + Ordered>(table: Table<T>, is_held: [Bool]) -> Lines<T> {
+fn free_rows<T: Float + Ordered>(table: Table<T>, is_held: [Bool], max_cells: Int) -> Lines<T>
+    fails PrepareProblem {
   var rows = Lines<T>(), cells = List<Cell<T>>()
   for row in 0..table.size() {
     cells.clear()
@@ -46,6 +57,7 @@ fn free_rows<T: Float + Ordered>(table: Table<T>, is_held: [Bool]) -> Lines<T> {
       }
     }
 
+    if rows.cell_count() + cells.size > max_cells { fail :over_limit }
     rows.push(cells)
   }
 

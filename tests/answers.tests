@@ -97,3 +97,17 @@ test "a table whose rows each have one large entry is always solved" (ordinary: 
   for i, row in free { table.set_widening(row, free[free.size - 1 - i], 1000.0) }
   expect System.prepare(table, held).solve(model.items[..table.size()], 1e-9) succeeds
 }
+
+test "a limit of just a system's slots is accepted in every layout, and less is refused" (
+  ordinary: Model<i8>,
+  shortfall: u8,
+) {
+  model = floats(ordinary)
+  held = held_for(model)
+  slots = (System.prepare(table_for(model), held) catch _ { return }).slots()
+  table = table_for(model, each(Layout.all))
+  expect System.prepare(table, held, slots).slots() == slots
+  for limit in [slots - 1, slots - 1 - shortfall, Int.min_value()] {
+    expect System.prepare(table, held, limit) fails :over_limit
+  }
+}

@@ -51,3 +51,14 @@ pub fn refusal(system: System<F64>, given: [F64], tolerance: F64) -> SolveProble
   _ = system.solve(given, tolerance) catch problem { return problem }
   none
 }
+
+// Each row has `middle` on the main diagonal, and `left` and `right` beside it, which wrap around.
+pub fn ring_of(size: Int, left: F64, middle: F64, right: F64) -> Table<F64> {
+  positions = List.filled_by(3 * size, n => at(n / 3, (n / 3 + n % 3 - 1).floor_mod(size)))
+  var table = Table(Pattern(size, positions), 0.0)
+  for n, cell in positions {
+    table.set(cell.row, cell.column, [left, middle, right][n % 3])
+  }
+
+  table
+}

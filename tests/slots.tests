@@ -1,0 +1,30 @@
+// What a prepared system takes. test/large_systems.stet has the tables of a million rows.
+import banded { Layout, Pattern, System, Table }
+import ./systems { beam, ring_of, springs, table_of }
+
+test "slots count six for each row, three more, and two for each cell that's kept" {
+  layout = each(Layout.all)
+  expect System.prepare(table_of([], layout)).slots() == 3
+  expect System.prepare(springs(layout), [0, 1, 2]).slots() == 6 * 3 + 3
+
+  // The table has seven entries, and its factors have four cells besides their pivots.
+  expect System.prepare(springs(layout)).slots() == 6 * 3 + 3 + 2 * (7 + 4)
+}
+
+test "a ring's slots grow with its rows, however they're exchanged" {
+  size = each(100, 10_000)
+  (left, middle, right) =
+    each((-1.0, 2.001, -1.0), (1.0, 0.3, 1.0), (1.0, 1e-9, -1.0), (3.0, 1.0, 0.5))
+  table = ring_of(size, left, middle, right)
+  system = System.prepare(table, limit: 24 * size)
+  expect system.solve(table.multiply(List.filled_by(size, i => F64(i % 7))), 1e-6) succeeds
+}
+
+test "a beam's slots grow with its rows" {
+  table = beam(each(100, 10_000))
+  expect System.prepare(table, [0, 1]).slots() <= 30 * table.size()
+}
+
+test "a table with more rows than its limit could hold is refused" {
+  expect System.prepare(Table(Pattern(1 << 20, []), 0.0), limit: 1000) fails :over_limit
+}
