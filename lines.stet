@@ -5,15 +5,13 @@ import ./position { Side }
 pub data Cell<T> { index: Side, value: T }
 
 // Line i has the cells from starts[i] up to starts[i + 1]. Lines are only ever added at the end.
-pub type Lines<T: Float + Ordered> { starts: List<Size>, cells: List<Cell<T>> }
+pub type Lines<T: Float + Ordered> { starts: List<Size>, pub readonly cells: List<Cell<T>> }
 
 pub fn Lines.new() -> Lines<T> { Lines { starts: [0], cells: [] } }
 
 pub fn Lines.size(self) -> Int { @starts.size - 1 }
 
 pub fn Lines.line(self, i: Int) -> [Cell<T>] { @cells[@starts[i]..@starts[i + 1]] }
-
-pub fn Lines.cell_count(self) -> Int { @cells.size }
 
 // A cell takes two slots, for its index and its value.
 pub fn Lines.slots(self) -> Int { @starts.size + 2 * @cells.size }
@@ -23,9 +21,9 @@ pub fn Lines.push(edit self, line: [Cell<T>]) {
   @starts.push(@cells.size)
 }
 
-// Returns the columns of these rows. It counts each column's cells first, so that they can go
-// straight to their places.
-pub fn Lines.transposed(self) -> Lines<T> {
+// Returns the columns of these rows, times `scale`. It counts each column's cells first, so that
+// they can go straight to their places.
+pub fn Lines.transposed(self, scale: T) -> Lines<T> {
   var starts = List.filled(@starts.size, Size(0))
   for cell in @cells { starts[cell.index] += 1 }
   for i in 1..starts.size { starts[i] += starts[i - 1] }
@@ -35,7 +33,7 @@ pub fn Lines.transposed(self) -> Lines<T> {
   for row in reverse 0..@size() {
     for cell in @line(row) {
       starts[cell.index] -= 1
-      cells[starts[cell.index]] = Cell { index: row, value: cell.value }
+      cells[starts[cell.index]] = Cell { index: row, value: cell.value * scale }
     }
   }
 

@@ -8,6 +8,7 @@ import ./storage { Table }
 pub type System<T: Float + Ordered> {
   is_held: List<Bool>,
   rows: Lines<T>,  // The table's free rows, to check each answer against. A held row is empty.
+  scale: T,        // The factors are those of the table times this.
   factors: Factors<T>,
 }
 
@@ -31,19 +32,21 @@ pub fn System.prepare(table: Table<T>, held: [Int] = [], limit: Int = Int.max_va
   }
 
   // Every row has a flag, a pivot and its index, and a start in each of three lists of lines.
-  least = 6 * size + 3
+  // The rest are those lists' ends, and the scale.
+  least = 6 * size + 4
   if least > limit { fail :over_limit }
 
   var is_held = List.filled(size, false)
   for unknown in held { is_held[unknown] = true }
   rows = free_rows(table, is_held, (limit - least) / 2)
-  factors = Factors(rows.transposed(), is_held, limit - size - rows.slots())
-  System { is_held, rows, factors }
+  scale = scale_for(rows.cells)
+  factors = Factors(rows.transposed(scale), is_held, limit - size - rows.slots() - 1)
+  System { is_held, rows, scale, factors }
 }
 
 // The slots that the system takes, counting its indexes and what it keeps of the table. They're the
 // same for every layout.
-pub fn System.slots(self) -> Int { @is_held.size + @rows.slots() + @factors.slots() }
+pub fn System.slots(self) -> Int { @is_held.size + @rows.slots() + 1 + @factors.slots() }
 
 // Walks give the same entries in every layout, so nothing after this can depend on it.
 fn free_rows<T: Float + Ordered>(table: Table<T>, is_held: [Bool], max_cells: Int) -> Lines<T>
@@ -57,11 +60,21 @@ fn free_rows<T: Float + Ordered>(table: Table<T>, is_held: [Bool], max_cells: In
       }
     }
 
-    if rows.cell_count() + cells.size > max_cells { fail :over_limit }
+    if rows.cells.size + cells.size > max_cells { fail :over_limit }
     rows.push(cells)
   }
 
   rows
+}
+
+// Returns a power of two that moves a table away from the ends of the floats' range, where a pivot
+// could underflow or overflow. That rounds nothing. A table whose numbers aren't all tiny or all
+// huge is left alone, since those at its other end could be lost.
+fn scale_for<T: Float + Ordered>(cells: [Cell<T>]) -> T {
+  shrink = T.epsilon() * T.epsilon()
+  if cells.all(cell => cell.value.abs() < T.smallest_normal().sqrt()) { return T(1) / shrink }
+  if cells.all(cell => cell.value.abs() > T.max_value().sqrt()) { return shrink }
+  T(1)
 }
 
 // Returns every unknown. `given` has an item for each row: its load if its unknown is free, or else
@@ -81,12 +94,12 @@ pub fn System.solve(self, given: [T], tolerance: T) -> List<T> fails SolveProble
   answer
 }
 
-// Returns what's left of each load for the free unknowns to balance.
+// Returns what's left of each load for the free unknowns to balance, at the factors' scale.
 fn System.free_loads(self, given: [T]) -> List<T> {
   List.filled_by(given.size, row => {
-    var load = given[row]
+    var load = given[row] * @scale
     for cell in @rows.line(row) {
-      if @is_held[cell.index] { load -= cell.value * given[cell.index] }
+      if @is_held[cell.index] { load -= cell.value * @scale * given[cell.index] }
     }
 
     load

@@ -2,13 +2,13 @@
 import banded { Layout, Pattern, System, Table }
 import ./systems { beam, ring_of, springs, table_of }
 
-test "slots count six for each row, three more, and two for each cell that's kept" {
+test "slots count six for each row, four more, and two for each cell that's kept" {
   layout = each(Layout.all)
-  expect System.prepare(table_of([], layout)).slots() == 3
-  expect System.prepare(springs(layout), [0, 1, 2]).slots() == 6 * 3 + 3
+  expect System.prepare(table_of([], layout)).slots() == 4
+  expect System.prepare(springs(layout), [0, 1, 2]).slots() == 6 * 3 + 4
 
   // The table has seven entries, and its factors have four cells besides their pivots.
-  expect System.prepare(springs(layout)).slots() == 6 * 3 + 3 + 2 * (7 + 4)
+  expect System.prepare(springs(layout)).slots() == 6 * 3 + 4 + 2 * (7 + 4)
 }
 
 test "a ring's slots grow with its rows, however they're exchanged" {
