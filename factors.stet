@@ -14,8 +14,8 @@ pub type Factors<T: Float + Ordered> {
 
 // Eliminates a table a column at a time. A column isn't touched until its turn, and then catches up
 // on just the earlier steps that reach it. A held unknown's row has to be empty. Its column counts
-// as just a 1 in that row, which sets it apart from the free ones.
-// It gives up as soon as it has more slots than `room`.
+// as just a 1 in that row, which sets it apart from the free ones. It gives up as soon as it has
+// more slots than `room`.
 pub fn Factors.new(columns: Lines<T>, is_held: [Bool], room: Int) -> Factors<T>
     fails PrepareProblem {
   size = Side(columns.size())
@@ -41,7 +41,9 @@ pub fn Factors.new(columns: Lines<T>, is_held: [Bool], room: Int) -> Factors<T>
     }
 
     // Only an exact zero is no pivot. Any threshold would refuse some table for its units.
-    pivot = below.remove(below.find_max_by(cell => cell.value.abs()) else fail :undetermined(step))
+    largest =
+      below.find_max_by(cell => cell.value.abs()) else fail :undetermined(factors.loosest(above))
+    pivot = below.remove(largest)
     for edit cell in below { cell.value /= pivot.value }
     column.steps[pivot.index] = step
     factors.pivots.push(pivot)
@@ -64,13 +66,40 @@ pub fn Factors.solve(self, take loads: List<T>) -> List<T> {
     unknowns.push(load)
   }
 
+  @substitute_back(edit unknowns)
+  unknowns
+}
+
+// Turns the load that's left in each step's row into that step's unknown.
+fn Factors.substitute_back(self, edit items: [T]) {
   for step, pivot in reverse @pivots {
-    unknown = unknowns[step] / pivot.value
-    for cell in @upper.line(step) { unknowns[cell.index] -= cell.value * unknown }
-    unknowns[step] = unknown
+    unknown = items[step] / pivot.value
+    for cell in @upper.line(step) { items[cell.index] -= cell.value * unknown }
+    items[step] = unknown
+  }
+}
+
+// Names an undetermined unknown, when the next column has only the cells `above` and so no pivot.
+// Its own unknown isn't a safe choice, since rounding may have given its row to an earlier column
+// that should have had none. So this finds how the earlier unknowns would move to make up for it,
+// and takes the one that moves most, weighed by its pivot so that its units don't matter.
+fn Factors.loosest(self, above: [Cell<T>]) -> Int {
+  var moves = List.filled(@pivots.size, T(0)), loosest = @pivots.size, most = T(0)
+  for cell in above {
+    moves[cell.index] = cell.value
+    most = max(most, cell.value.abs())
   }
 
-  unknowns
+  @substitute_back(edit moves)
+  for step, pivot in @pivots {
+    weight = (moves[step] * pivot.value).abs()
+    if weight > most {
+      loosest = step
+      most = weight
+    }
+  }
+
+  loosest
 }
 
 // The column that's being eliminated. Its cells come out in the order of the steps that their rows

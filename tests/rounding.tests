@@ -1,5 +1,6 @@
 // Tables at the edges of what floats can tell.
 import banded { Pattern, System, Table }
+import random
 import ./samples { at }
 import ./systems { is_close, table_of }
 
@@ -32,4 +33,61 @@ test "tiny and huge F32s are solved too" {
 test "a table may mix tiny and huge numbers" {
   table = table_of([[1e308, 0.0], [0.0, 5e-324]])
   expect System.prepare(table).solve([1e308, 5e-324], 0.0) == [1.0, 1.0]
+}
+
+test "rounding can hide that a table is singular, and then only the tolerance tells" {
+  // In floats, 49 times 1/49 is just under 1.
+  system = System.prepare(table_of([[49.0, 49.0], [1.0, 1.0]]))
+  expect system.solve([49.0, 1.0], 1e-9) succeeds
+  expect system.solve([49.0, 2.0], 1e-9) fails :misfit(_)
+}
+
+test "the unknown that's named is undetermined, even if rounding gave it a pivot" {
+  // The first two rows determine unknown 2, but rounding uses up the second on unknown 1.
+  table = table_of([[49.0, 49.0, 0.0], [1.0, 1.0, 1.0], [0.0, 0.0, 0.0]])
+  expect System.prepare(table) fails :undetermined(0 | 1)
+}
+
+// Returns how many of the rows are independent, exactly, by Bareiss's method.
+fn rank(take rows: List<List<Int>>) -> Int {
+  var found = 0, divisor = 1
+  for column in 0..rows.size {
+    row = rows[found..].find_where(cells => cells[column] != 0) else continue
+    rows.swap(found, found + row)
+    pivot = rows[found]
+    for below in found + 1..rows.size {
+      cells = rows[below]
+      rows[below] = List.filled_by(
+        rows.size,
+        i => (cells[i] * pivot[column] - cells[column] * pivot[i]) / divisor,
+      )
+    }
+
+    divisor = pivot[column]
+    found += 1
+  }
+
+  found
+}
+
+test "the unknown that's named is undetermined in exact arithmetic, in any units" (seed: u16) {
+  var rng = random.new(Int(seed))
+  for _ in 0..50 {
+    size = 2 + rng.below(6)
+    rows = List.filled_by(size, _ => List.filled_by(size, _ => if rng.below(5) < 2 {
+      rng.below(15) - 7
+    } else {
+      0
+    }))
+
+    units = List.filled_by(size, _ => 1.0.ldexp(100 * rng.below(3)))
+    table = table_of(rows.map(row => List.filled_by(size, i => F64(row[i]) * units[i])))
+    _ = System.prepare(table) catch problem {
+      :undetermined(named) = problem else fail problem
+
+      // An unknown is undetermined just when the other columns can make up for its own.
+      others = rows.map(row => List.filled_by(size, i => if i == named { 0 } else { row[i] }))
+      expect rank(others) == rank(rows)
+    }
+  }
 }
