@@ -1,5 +1,5 @@
 // Times each call on tables of a million rows, or of as many as the first argument says.
-import banded { Pattern, Position, Table }
+import banded { Pattern, Position, System, Table }
 
 // Returns a pattern whose rows each have the columns that `columns_of` gives, if they exist.
 fn pattern_of(size: Int, columns_of: fn(Int) -> List<Int>) -> Pattern {
@@ -51,6 +51,17 @@ fn measure(name: Str, pattern: Pattern) {
   })
 }
 
+fn measure_solving(name: Str, pattern: Pattern) {
+  var table = filled(pattern, 0.0)
+  for row in 0..pattern.size { table.set(row, row, 9.0) }
+  Console.print("solving a {name}")
+
+  timed("prepare", () => System.prepare(table).slots())
+  system = System.prepare(table)
+  loads = table.multiply(List.filled(pattern.size, 1.0))
+  timed("solve", () => system.solve(loads, 1e-9).sum())
+}
+
 fn main() {
   size =
     Env.args().first().map(arg => arg.to_int() else panic("the size isn't a number")) else 1_000_000
@@ -60,5 +71,11 @@ fn main() {
   measure(
     "pipes",
     pattern_of(size, row => List.filled_by(if row % 100 == 0 { 100 } else { 3 }, i => row - i)),
+  )
+
+  measure_solving("beam", pattern_of(size, row => List.filled_by(5, i => row + i - 2)))
+  measure_solving(
+    "ring",
+    pattern_of(size, row => List.filled_by(3, i => (row + i - 1).floor_mod(size))),
   )
 }
