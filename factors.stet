@@ -18,6 +18,9 @@ pub type Factors<T: Float + Ordered> {
 // more slots than `room`.
 pub fn Factors.new(columns: Lines<T>, is_held: [Bool], room: Int) -> Factors<T>
     fails PrepareProblem {
+  require room >= 2  // That's what it takes with no rows.
+  claim if succeeds { result.slots() <= room }
+
   size = Side(columns.size())
   var factors = Factors<T> { pivots: [], lower: Lines(), upper: Lines() }
   var column = Column<T>(size), above = List<Cell<T>>(), below = List<Cell<T>>()

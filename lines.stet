@@ -6,17 +6,28 @@ pub data Cell<T> { index: Side, value: T }
 
 // Line i has the cells from starts[i] up to starts[i + 1]. Lines are only ever added at the end.
 pub type Lines<T: Float + Ordered> { starts: List<Size>, pub readonly cells: List<Cell<T>> }
+  claim @starts.size > 0 and @starts[0] == 0 and @starts[@starts.size - 1] == @cells.size
+  claim every j in 0..@starts.size {
+    every i in 0..j { @starts[i] <= @starts[j] }
+  }
 
 pub fn Lines.new() -> Lines<T> { Lines { starts: [0], cells: [] } }
 
 pub fn Lines.size(self) -> Int { @starts.size - 1 }
 
-pub fn Lines.line(self, i: Int) -> [Cell<T>] { @cells[@starts[i]..@starts[i + 1]] }
+pub fn Lines.line(self, i: Int) -> [Cell<T>] {
+  require 0 <= i < @size()
+
+  @cells[@starts[i]..@starts[i + 1]]
+}
 
 // A cell takes two slots, for its index and its value.
 pub fn Lines.slots(self) -> Int { @starts.size + 2 * @cells.size }
 
 pub fn Lines.push(edit self, line: [Cell<T>]) {
+  claim @size() == (old self).size() + 1 and identical(@line(@size() - 1), line)
+  claim every i in 0..(old self).size() { identical(@line(i), (old self).line(i)) }
+
   @cells.extend(line)
   @starts.push(@cells.size)
 }
@@ -24,16 +35,20 @@ pub fn Lines.push(edit self, line: [Cell<T>]) {
 // Returns the columns of these rows, times `scale`. It counts each column's cells first, so that
 // they can go straight to their places.
 pub fn Lines.transposed(self, scale: T) -> Lines<T> {
-  var starts = List.filled(@starts.size, Size(0))
-  for cell in @cells { starts[cell.index] += 1 }
-  for i in 1..starts.size { starts[i] += starts[i - 1] }
+  var counts = List.filled(@size(), Size(0))
+  for cell in @cells { counts[cell.index] += 1 }
+  var starts: List<Size> = [0]
+  for column, count in counts { starts.push(starts[column] + count) }
 
-  // Each column is filled from its end, which leaves `starts` at its start.
-  var cells = List.filled(@cells.size, Cell { index: 0, value: T(0) })
-  for row in reverse 0..@size() {
+  var cells = List.filled(starts[@size()], Cell { index: 0, value: T(0) })
+  for row in 0..@size() {
     for cell in @line(row) {
-      starts[cell.index] -= 1
-      cells[starts[cell.index]] = Cell { index: row, value: cell.value * scale }
+      cells[starts[cell.index + 1] - counts[cell.index]] = Cell {
+        index: row,
+        value: cell.value * scale,
+      }
+
+      counts[cell.index] -= 1
     }
   }
 

@@ -1,6 +1,6 @@
 // Laws about several calls. This file is only here for its proofs, and users can't import it.
 import ./adding { is_order_free, is_zero }
-import ./banded { Entry, Layout, Pattern, Position, Table }
+import ./banded { Entry, Layout, Pattern, Position, System, Table }
 import ./position { are_inside }
 import ./shapes/shape { Shape }
 
@@ -158,4 +158,36 @@ proof fn wraps_once(table: Table<Int>, row: Int, end: Int, vector: [Int]) {
   decreases end
 
   if end > 0 { wraps_once(table, row, end - 1, vector) }
+}
+
+// Any answer is finite, keeps the held values, and gives back each free row's load within the
+// tolerance when the table multiplies it.
+fn prepare_and_solve<T: Float + Ordered>(
+  table: Table<T>,
+  held: [Int],
+  limit: Int,
+  given: [T],
+  tolerance: T,
+) -> List<T> {
+  claim if succeeds {
+    result.size == table.size()
+      and given.size == table.size()
+      and (every unknown in result { unknown.is_finite() })
+      and (every row in held { identical(result[row], given[row]) })
+      and table.multiply(result) returns product
+      and every row, load in given { held.has(row) or (load - product[row]).abs() <= tolerance }
+  }
+
+  system = System.prepare(table, held, limit)
+  answer = system.solve(given, tolerance)
+  proof system.multiplies_as(table, held, answer)
+  answer
+}
+
+pub fn solve_f64(table: Table<F64>, held: [Int], limit: Int, given: [F64], tolerance: F64) {
+  _ = prepare_and_solve(table, held, limit, given, tolerance)
+}
+
+pub fn solve_f32(table: Table<F32>, held: [Int], limit: Int, given: [F32], tolerance: F32) {
+  _ = prepare_and_solve(table, held, limit, given, tolerance)
 }

@@ -3,7 +3,7 @@
 part of storage
 
 // What a full table would give for a row's cells before the column `end`.
-spec fn Table.full_row<T: Float>(self, row: Int, end: Int, vector: [T]) -> T {
+internal spec fn Table.full_row<T: Float>(self, row: Int, end: Int, vector: [T]) -> T {
   require end <= vector.size
   decreases end
 

@@ -1,4 +1,6 @@
 // A table that's been prepared, so that it can be solved for many sets of loads.
+part proofs/solving
+
 import ./factors { Factors }
 import ./lines { Cell, Lines }
 import ./position { Position }
@@ -11,12 +13,15 @@ pub type System<T: Float + Ordered> {
   scale: T,        // The factors are those of the table times this.
   factors: Factors<T>,
 }
+  claim @rows.size() == @is_held.size
 
 // Prepares a table for solving. `held` lists the unknowns whose values will be given, in any order,
 // and they may repeat. Later changes to the table don't affect the system.
 // One that needs more slots than `limit` is refused before it takes much more memory than that.
 pub fn System.prepare(table: Table<T>, held: [Int] = [], limit: Int = Int.max_value()) -> System<T>
     fails PrepareProblem {
+  claim if succeeds { result.is_for(table, held) and result.slots() <= limit }
+
   size = table.size()
   if table.background != T(0) { fail :background_not_zero }
   for unknown in held {
@@ -51,20 +56,38 @@ pub fn System.slots(self) -> Int { @is_held.size + @rows.slots() + 1 + @factors.
 // Walks give the same entries in every layout, so nothing after this can depend on it.
 fn free_rows<T: Float + Ordered>(table: Table<T>, is_held: [Bool], max_cells: Int) -> Lines<T>
     fails PrepareProblem {
+  require is_held.size == table.size(), table.background == T(0), max_cells >= 0
+  claim if succeeds {
+    are_free_rows(result, table, is_held) and result.cells.size <= max_cells
+  }
+
   var rows = Lines<T>(), cells = List<Cell<T>>()
   for row in 0..table.size() {
-    cells.clear()
-    if not is_held[row] {
-      for entry in table.row(row) {
-        if entry.value != T(0) { cells.push(Cell { index: entry.column, value: entry.value }) }
-      }
+    invariant rows.size() == row
+    invariant every done in 0..row {
+      is_held[done] or is_row(rows.line(done), table, done, table.size())
     }
 
+    cells.clear()
+    if not is_held[row] { add_row(edit cells, table, row) }
     if rows.cells.size + cells.size > max_cells { fail :over_limit }
     rows.push(cells)
   }
 
   rows
+}
+
+fn add_row<T: Float + Ordered>(edit cells: List<Cell<T>>, table: Table<T>, row: Int) {
+  require cells.is_empty(), table.background == T(0)
+  claim is_row(cells, table, row, table.size())
+
+  var walk = table.row(row)
+  while walk.next() is some(entry) {
+    invariant walk.place() <= table.size() and is_row(cells, table, row, walk.place())
+    decreases table.size() - walk.place()
+
+    if entry.value != T(0) { cells.push(Cell { index: entry.column, value: entry.value }) }
+  }
 }
 
 // Returns a power of two that moves a table away from the ends of the floats' range, where a pivot
@@ -81,6 +104,8 @@ fn scale_for<T: Float + Ordered>(cells: [Cell<T>]) -> T {
 // that unknown's value. No free row of the table times the answer is further than `tolerance` from
 // its load.
 pub fn System.solve(self, given: [T], tolerance: T) -> List<T> fails SolveProblem {
+  claim if succeeds { @is_answer(result, given, tolerance) }
+
   if given.size != @is_held.size { fail :wrong_length(given.size) }
   if given.find_where(item => not item.is_finite()) is some(i) { fail :item_not_finite(i) }
   if tolerance.is_nan() or tolerance < T(0) { fail :bad_tolerance }
@@ -108,9 +133,19 @@ fn System.free_loads(self, given: [T]) -> List<T> {
 
 // Refuses an answer that isn't finite, or whose largest misfit exceeds the tolerance.
 fn System.check(self, answer: [T], given: [T], tolerance: T) fails SolveProblem {
+  require answer.size == @is_held.size, given.size == @is_held.size, tolerance >= T(0)
+  claim succeeds == @fits(answer, given, tolerance)
+
   if answer.any(unknown => not unknown.is_finite()) { fail :not_finite }
   var worst_row = 0, worst = T(0)
   for row, is_held in @is_held {
+    invariant every done in 0..row { @is_held[done] or @misfit(done, answer, given) <= worst }
+    invariant worst.is_finite()
+    invariant worst == T(0)
+      or (0 <= worst_row < row
+        and not @is_held[worst_row]
+        and identical(worst, @misfit(worst_row, answer, given)))
+
     if is_held { continue }
     misfit = (given[row] - dot(@rows.line(row), answer)).abs()
     if not misfit.is_finite() { fail :not_finite }
@@ -125,7 +160,14 @@ fn System.check(self, answer: [T], given: [T], tolerance: T) fails SolveProblem 
 
 // This adds from left to right, so that it rounds just as `Table.multiply` does.
 fn dot<T: Float + Ordered>(cells: [Cell<T>], vector: [T]) -> T {
+  claim identical(result, sum_of(cells, cells.size, vector))
+
   var sum = T(0)
-  for cell in cells { sum += cell.value * vector[cell.index] }
+  for done, cell in cells {
+    invariant identical(sum, sum_of(cells, done, vector))
+
+    sum += cell.value * vector[cell.index]
+  }
+
   sum
 }

@@ -123,6 +123,27 @@ proof fn Table.zeros_add_nothing<T: Float>(self, row: Int, end: Int, vector: [T]
   }
 }
 
+// Cells that are zero leave a full table's sum as it was.
+internal proof fn Table.passes_zeros<T: Float + Ordered>(
+  self,
+  row: Int,
+  from: Int,
+  to: Int,
+  vector: [T],
+) {
+  require 0 <= from <= to <= vector.size, @background == T(0)
+  require every item in vector { item.is_finite() }
+  require every column in from..to { @get(row, column) == T(0) }
+  claim identical(@full_row(row, to, vector), @full_row(row, from, vector))
+  decreases to - from
+
+  if from < to {
+    @passes_zeros(row, from, to - 1, vector)
+    @zeros_add_nothing(row, to - 1, vector)
+    add_to_sum(@full_row(row, to - 1, vector), @get(row, to - 1) * vector[to - 1])
+  }
+}
+
 proof fn add_to_sum<T: Float>(sum: T, term: T) {
   require not identical(sum, -T(0))
   claim not identical(sum + term, -T(0))
