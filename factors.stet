@@ -2,7 +2,7 @@
 // skips the zeros, so its time and slots follow the cells that fill in and not the width of a band.
 // That keeps a ring as cheap as a chain.
 import ./lines { Cell, Lines }
-import ./position { Side }
+import ./position { Side, max_size }
 import ./problem { PrepareProblem }
 
 // Step k eliminates unknown k. Rows are never moved, so each step says which row was its pivot's.
@@ -19,25 +19,42 @@ pub type Factors<T: Float + Ordered> {
 pub fn Factors.new(columns: Lines<T>, is_held: [Bool], room: Int) -> Factors<T>
     fails PrepareProblem {
   require room >= 2  // That's what it takes with no rows.
+  require is_held.size == columns.size(), columns.size() <= max_size
+  proved require columns.is_within(is_held.size)
   claim if succeeds { result.slots() <= room }
+  claim if succeeds {
+    result.size() == is_held.size and result.is_within(is_held.size)
+  }
 
   size = Side(columns.size())
   var factors = Factors<T> { pivots: [], lower: Lines(), upper: Lines() }
   var column = Column<T>(size), above = List<Cell<T>>(), below = List<Cell<T>>()
   for step in 0..size {
+    invariant factors.size() == step and column.steps.size == size
+    invariant factors.is_within(size)
+    invariant every known in column.steps {
+      if known is some(earlier) { earlier < step }
+    }
+
     above.clear()
     below.clear()
     if is_held[step] {
-      column.add(step, T(1))
+      column.add(step, step, T(1))
     } else {
-      for cell in columns.line(step) { column.add(cell.index, cell.value) }
+      for cell in columns.line(step) { column.add(step, cell.index, cell.value) }
     }
 
     while column.take_next() is some(cell) {
+      invariant every kept in above { kept.index < step }
+      invariant every kept in below { kept.index < size }
+      decreases column.rows_left(step)
+
       if cell.value == T(0) { continue }
       if column.steps[cell.index] is some(earlier) {
         above.push(Cell { index: earlier, value: cell.value })
-        for lost in factors.lower.line(earlier) { column.add(lost.index, -lost.value * cell.value) }
+        for lost in factors.lower.line(earlier) {
+          column.add(step, lost.index, -lost.value * cell.value)
+        }
       } else {
         below.push(cell)
       }
@@ -58,10 +75,24 @@ pub fn Factors.new(columns: Lines<T>, is_held: [Bool], room: Int) -> Factors<T>
   factors
 }
 
+pub spec fn Factors.size(self) -> Int { @pivots.size }
+
+// Each step has its lines, and they only name rows of a table of this size, and steps that are
+// done.
+pub spec fn Factors.is_within(self, size: Int) -> Bool {
+  @lower.size() == @size()
+    and @upper.size() == @size()
+    and @lower.is_within(size)
+    and @upper.is_within(@size())
+    and every pivot in @pivots { pivot.index < size }
+}
+
 pub fn Factors.slots(self) -> Int { 2 * @pivots.size + @lower.slots() + @upper.slots() }
 
 // Returns the unknowns for which the table gives these loads, apart from rounding.
 pub fn Factors.solve(self, take loads: List<T>) -> List<T> {
+  claim result.size == @size()
+
   var unknowns = List<T>()
   for step, pivot in @pivots {
     load = loads[pivot.index]
@@ -108,23 +139,35 @@ fn Factors.loosest(self, above: [Cell<T>]) -> Int {
 // The column that's being eliminated. Its cells come out in the order of the steps that their rows
 // were pivots of, so each is final when it's taken. The other rows follow, from top to bottom.
 type Column<T: Float + Ordered> {
-  steps: List<Side?>,  // For each row, the step that it was the pivot of.
-  values: List<T?>,    // For each row, its value if it's in the queue.
+  steps: List<Side?>,     // For each row, the step that it was the pivot of.
+  reached_in: List<Int>,  // For each row, the last step whose column had a cell there.
+  values: List<T>,        // For each row, what that cell holds.
   queue: Heap<Turn>,
 }
+  claim @reached_in.size == @steps.size and @values.size == @steps.size
+  claim every turn in @queue.items() { turn.row < @steps.size }
 
 type Turn { rank: Int, row: Side }
 
 fn is_sooner(a: Turn, b: Turn) -> Bool { a.rank < b.rank }
 
 fn Column.new(size: Side) -> Column<T> {
-  Column { steps: List.filled(size, none), values: List.filled(size, none), queue: Heap() }
+  Column {
+    steps: List.filled(size, none),
+    reached_in: List.filled(size, -1),
+    values: List.filled(size, T(0)),
+    queue: Heap(),
+  }
 }
 
-fn Column.add(edit self, row: Side, amount: T) {
-  if @values[row] is some(value) {
-    @values[row] = value + amount
+fn Column.add(edit self, step: Int, row: Side, amount: T) {
+  require row < @steps.size
+  claim @steps == old @steps and @rows_left(step) == (old self).rows_left(step)
+
+  if @reached_in[row] == step {
+    @values[row] += amount
   } else {
+    @reached_in[row] = step
     @values[row] = amount
     @queue.push(Turn { rank: @steps[row] else (@steps.size + row), row }, is_sooner)
   }
@@ -132,5 +175,10 @@ fn Column.add(edit self, row: Side, amount: T) {
 
 fn Column.take_next(edit self) -> Cell<T>? {
   row = (try @queue.pop(is_sooner)).row
-  Cell { index: row, value: @values[row].take() else panic("a row in the queue has a value") }
+  Cell { index: row, value: @values[row] }
+}
+
+// How many more cells a step could take, since it queues each row at most once.
+spec fn Column.rows_left(self, step: Int) -> Int {
+  @queue.size + @reached_in.count(last => last != step)
 }

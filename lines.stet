@@ -21,6 +21,10 @@ pub fn Lines.line(self, i: Int) -> [Cell<T>] {
   @cells[@starts[i]..@starts[i + 1]]
 }
 
+pub spec fn Lines.is_within(self, size: Int) -> Bool {
+  every cell in @cells { cell.index < size }
+}
+
 // A cell takes two slots, for its index and its value.
 pub fn Lines.slots(self) -> Int { @starts.size + 2 * @cells.size }
 
@@ -35,14 +39,36 @@ pub fn Lines.push(edit self, line: [Cell<T>]) {
 // Returns the columns of these rows, times `scale`. It counts each column's cells first, so that
 // they can go straight to their places.
 pub fn Lines.transposed(self, scale: T) -> Lines<T> {
+  claim result.size() == @size() and result.is_within(@size())
+
   var counts = List.filled(@size(), Size(0))
-  for cell in @cells { counts[cell.index] += 1 }
+  for done, cell in @cells {
+    invariant counts.sum() == done
+    invariant every column, count in counts { count == count_in(@cells[..done], column) }
+
+    counts[cell.index] += 1
+  }
+
   var starts: List<Size> = [0]
-  for column, count in counts { starts.push(starts[column] + count) }
+  for column, count in counts {
+    invariant starts[column] == counts[..column].sum()
+    invariant every done in 0..column { starts[done + 1] == starts[done] + counts[done] }
+
+    starts.push(starts[column] + count)
+  }
 
   var cells = List.filled(starts[@size()], Cell { index: 0, value: T(0) })
   for row in 0..@size() {
-    for cell in @line(row) {
+    invariant every column, count in counts {
+      count == count_in(@cells[@starts[row]..], column) and count <= starts[column + 1]
+    }
+
+    for at in @starts[row]..@starts[row + 1] {
+      invariant every column, count in counts {
+        count == count_in(@cells[at..], column) and count <= starts[column + 1]
+      }
+
+      cell = @cells[at]
       cells[starts[cell.index + 1] - counts[cell.index]] = Cell {
         index: row,
         value: cell.value * scale,
@@ -53,4 +79,8 @@ pub fn Lines.transposed(self, scale: T) -> Lines<T> {
   }
 
   Lines { starts, cells }
+}
+
+spec fn count_in<T: Float + Ordered>(cells: [Cell<T>], column: Int) -> Int {
+  cells.count(cell => cell.index == column)
 }

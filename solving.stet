@@ -13,13 +13,16 @@ pub type System<T: Float + Ordered> {
   scale: T,        // The factors are those of the table times this.
   factors: Factors<T>,
 }
-  claim @rows.size() == @is_held.size
+  claim @rows.size() == @is_held.size and @rows.is_within(@is_held.size)
+  claim @factors.size() == @is_held.size and @factors.is_within(@is_held.size)
 
 // Prepares a table for solving. `held` lists the unknowns whose values will be given, in any order,
 // and they may repeat. Later changes to the table don't affect the system.
 // One that needs more slots than `limit` is refused before it takes much more memory than that.
 pub fn System.prepare(table: Table<T>, held: [Int] = [], limit: Int = Int.max_value()) -> System<T>
     fails PrepareProblem {
+  claim never panics
+  claim terminates
   claim if succeeds { result.is_for(table, held) and result.slots() <= limit }
 
   size = table.size()
@@ -29,7 +32,10 @@ pub fn System.prepare(table: Table<T>, held: [Int] = [], limit: Int = Int.max_va
   }
 
   for row in 0..size {
-    for entry in table.row(row) {
+    var walk = table.row(row)
+    while walk.next() is some(entry) {
+      decreases size - walk.place()
+
       if not entry.value.is_finite() {
         fail :entry_not_finite(Position { row, column: entry.column })
       }
@@ -63,7 +69,7 @@ fn free_rows<T: Float + Ordered>(table: Table<T>, is_held: [Bool], max_cells: In
 
   var rows = Lines<T>(), cells = List<Cell<T>>()
   for row in 0..table.size() {
-    invariant rows.size() == row
+    invariant rows.size() == row and rows.is_within(table.size())
     invariant every done in 0..row {
       is_held[done] or is_row(rows.line(done), table, done, table.size())
     }
@@ -104,6 +110,8 @@ fn scale_for<T: Float + Ordered>(cells: [Cell<T>]) -> T {
 // that unknown's value. No free row of the table times the answer is further than `tolerance` from
 // its load.
 pub fn System.solve(self, given: [T], tolerance: T) -> List<T> fails SolveProblem {
+  claim never panics
+  claim terminates
   claim if succeeds { @is_answer(result, given, tolerance) }
 
   if given.size != @is_held.size { fail :wrong_length(given.size) }
