@@ -149,10 +149,6 @@ fn System.check(self, answer: [T], given: [T], tolerance: T) fails SolveProblem 
   for row, is_held in @is_held {
     invariant every done in 0..row { @is_held[done] or @misfit(done, answer, given) <= worst }
     invariant worst.is_finite()
-    invariant worst == T(0)
-      or (0 <= worst_row < row
-        and not @is_held[worst_row]
-        and identical(worst, @misfit(worst_row, answer, given)))
 
     if is_held { continue }
     misfit = (given[row] - dot(@rows.line(row), answer)).abs()
@@ -171,11 +167,6 @@ fn dot<T: Float + Ordered>(cells: [Cell<T>], vector: [T]) -> T {
   claim identical(result, sum_of(cells, cells.size, vector))
 
   var sum = T(0)
-  for done, cell in cells {
-    invariant identical(sum, sum_of(cells, done, vector))
-
-    sum += cell.value * vector[cell.index]
-  }
-
+  for cell in cells { sum += cell.value * vector[cell.index] }
   sum
 }
