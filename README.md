@@ -1,5 +1,5 @@
 # banded
-Square tables whose entries cluster near the diagonal, as in models of beams, pipes and chains. You supply the occupied positions, and the package stores them in whichever of three layouts takes the fewest slots.
+Square tables whose entries cluster near the diagonal, as in models of beams, pipes and chains. You supply the occupied positions, and the package stores them in whichever of three layouts takes the fewest slots. It also [solves](#solving) a table of floats for its unknowns.
 
 Add it to a program with `stet add PATH/TO/THIS/FOLDER local/banded`.
 
@@ -40,7 +40,7 @@ A slot holds one value, or one number of a layout's index. For a table of n rows
 
 A tie goes to the one that's listed first.
 
-An *entry* is a position that you supplied or wrote to, whatever it holds. Every other cell holds the *background*. A layout may store some of those cells too, as *padding*, and a bit beside each value says which it is.
+An *entry* is a position that you supplied or wrote to, whatever it holds. Every other cell holds the *background*. A layout may store some of those cells too, as *padding*, and a bit beside each value says which it is. Widening into another layout keeps the entries but may drop padding, so `set` can then refuse a cell that it would have accepted.
 
 ## Calls
 Rows and columns count from 0. Values can be of any type that can be copied and holds no borrow. Where a call takes a `layout`, leave it out to get the cheapest.
@@ -63,7 +63,7 @@ Rows and columns count from 0. Values can be of any type that can be copied and 
 | `multiply(vector)` | Multiplies a table of floats by a column vector, as if every cell were stored. |
 | `multiply_with(vector, zero, add, times)` | Does so with your own arithmetic, as in `table.multiply_with(vector, 0, (a, b) => a + b, (a, b) => a * b)` for Ints. A sum's order and grouping mustn't matter to `add`, and adding `zero` has to change nothing. |
 
-A product is the same in every layout. But when the background counts, a row isn't added up from left to right. So floats may round differently from a full table, and by a lot if huge items cancel or overflow. The background is also multiplied by every item, and runs of those terms are added up ahead of time, so your arithmetic may overflow on a term or a sum that no row needs.
+A product is the same in every layout. But when the background counts, a row isn't added up from left to right. So floats may round differently from a full table, and by a lot if huge items cancel or overflow. With a background of 1 and no entries, `[0, 1, 1e30, -1e30]` gives 1 and not 0, and `[-1e308, 0, 1e308, 1e308]` gives Infinity. The background is also multiplied by every item, and runs of those terms are added up ahead of time, so your arithmetic may overflow on a term or a sum that no row needs. Plain Ints then panic, and Ints that wrap give the exact answer.
 
 A call that's refused changes nothing, and fails with a `Problem`:
 
@@ -75,7 +75,78 @@ A call that's refused changes nothing, and fails with a `Problem`:
 | `:wrong_length(length)` | The vector doesn't have one item for each column. |
 | `:too_large(values)` | The layout needs more than the 2^48 values that a list can hold. |
 
-Memory runs out long before that last limit. Entries that are scattered, or fill a long column, can take about n² slots in every layout, and running out stops the program. So if you aren't sure of a pattern, price it before you build, widen or transpose.
+Memory runs out long before that last limit. Entries that are scattered, or fill a long column, can take about n² slots in every layout, and running out stops the program, as it does if you transpose a million rows with one of them full. So if you aren't sure of a pattern, price it before you build, widen or transpose.
+
+## Solving
+Prepare a table of F64 or F32 once, and then solve it for each set of loads. Unknowns that are *held*, such as supports or known pressures, have values that you give. The others are *free*.
+
+```stet
+import local/banded { Pattern, Position, System, Table }
+
+// One element of a beam. Each of its two ends has a deflection and a slope.
+const element: [[F64; 4]; 4] = [
+  [12.0, 6.0, -12.0, 6.0],
+  [6.0, 4.0, -6.0, 2.0],
+  [-12.0, -6.0, 12.0, -6.0],
+  [6.0, 2.0, -6.0, 4.0],
+]
+
+fn main() {
+  // Two elements share their middle node, so there are six unknowns.
+  var positions = List<Position>(), values = List<F64>()
+  for e in 0..2 {
+    for i in 0..4 {
+      for j in 0..4 {
+        positions.push(Position { row: 2 * e + i, column: 2 * e + j })
+        values.push(element[i][j])
+      }
+    }
+  }
+
+  var beam = Table(Pattern(6, positions), 0.0)
+  for n, at in positions { beam.set(at.row, at.column, beam.get(at.row, at.column) + values[n]) }
+
+  // A wall supports the left end, and holds its deflection and its slope.
+  system = System.prepare(beam, [0, 1], limit: 1000)
+
+  // The first two items are the held values. The rest are loads: 6 downward at the right end.
+  answer = system.solve([0.0, 0.0, 0.0, 0.0, -6.0, 0.0], 1e-9)
+  Console.print("{answer.map(x => x.round())}")  // [0, 0, -5, -9, -16, -12]
+
+  // The held rows of the product are the wall's force and moment.
+  Console.print("{beam.multiply(answer)[..2].map(x => x.round())}")  // [6, 12]
+}
+```
+
+| Call | What it does |
+|-|-|
+| `System.prepare(table, held, limit)` | Returns a system, which later changes to the table don't affect. `held` may be in any order, and may repeat. Leave it out to hold nothing, and leave out `limit` to allow any number of slots. |
+| `system.slots()` | Says how many slots it takes, counting its indexes and what it keeps of the table. That's the same in every layout. |
+| `system.solve(given, tolerance)` | Returns every unknown. `given` has an item for each row: its load if its unknown is free, or else that unknown's value. |
+
+A free row's *misfit* is the absolute difference between its load and its item in `table.multiply(answer)`. You only get an answer if it's finite and no misfit exceeds the tolerance. The tolerance is in the loads' units, and has to allow for rounding, which is about an epsilon of the largest term in a row.
+
+The method is elimination with row exchanges, so the table needn't be symmetric, and its main diagonal may hold zeros. A table whose numbers are all tiny or all huge is scaled first.
+
+**Rounding can hide that a table is singular,** and the tolerance is the only rule for that. Preparing only refuses a table if an unknown has nothing but exact zeros left to determine it. `[49, 49], [1, 1]` is singular, but is prepared. The loads `[49, 2]` are then refused for their misfit, and `[49, 1]` get one of their many answers. So an answer doesn't show that a model is properly supported, and on a table that's nearly singular, a small misfit doesn't mean a small error. Rounding can also make such a table look singular.
+
+| `PrepareProblem` | When |
+|-|-|
+| `:background_not_zero` | The table's background isn't zero. |
+| `:held_outside_table(unknown)` | A held unknown is outside the table. |
+| `:entry_not_finite(position)` | An entry is infinite or NaN. This is the first, in row order. |
+| `:over_limit` | The system needs more slots than `limit`. |
+| `:undetermined(unknown)` | The free rows don't determine the free unknowns, such as this one. |
+
+| `SolveProblem` | When |
+|-|-|
+| `:wrong_length(length)` | The list doesn't have one item for each row. |
+| `:item_not_finite(index)` | An item is infinite or NaN. This is the first. |
+| `:bad_tolerance` | The tolerance is negative or NaN. |
+| `:not_finite` | The answer or a misfit is infinite or NaN. |
+| `:misfit(Misfit { row, amount })` | A misfit exceeds the tolerance. This is the largest, and the first of equals. |
+
+A system of n rows takes 6n + 4 slots, and two more for each number that it keeps: the free rows' entries that aren't zero, and the cells that elimination leaves on either side of its pivots. A ring takes up to about 24n. Unknowns aren't renumbered, so a grid takes about 4n times its width, and scattered entries or a full row can take n². Running out of memory stops the program, so give a limit if you aren't sure. Accepted or refused, preparing takes at most about twice the limit in memory, at 8 bytes for a slot.
 
 ## Speed
 `get` and `set` take constant time, apart from a binary search among the diagonals. Converting, transposing and widening rebuild the table, so give `widen` all of your new positions at once. A skyline's column walk asks each row that's within reach of its longest, so use `entries_by_column` to go through every column.
@@ -84,10 +155,10 @@ Don't fill an empty table with `set_widening`, since it may rebuild for nearly e
 
 Empty rows aren't free. Listing and rebuilding visit every row, and pricing a skyline takes at least 8 bytes for every row. `cheapest` prices one too, unless another layout costs no more than a skyline's index.
 
-bench/main.stet times each call. With a million rows and five entries in each, one run took about 8 ms to multiply, 4 to 7 ms for each million reads, and 120 to 240 ms to rebuild. A background that isn't zero made multiplying take 250 to 450 ms.
+bench/main.stet times each call. With a million rows and five entries in each, one run took about 8 ms to multiply, 4 to 7 ms for each million reads, and 120 to 240 ms to rebuild. A background that isn't zero made multiplying take 250 to 450 ms. Preparing such a table, or a ring, took about 400 ms, and each solve about 60 ms.
 
 ## What's proved
-These hold for every size, pattern and layout. The proofs are checked for tables of F64, apart from the one about Ints, and other types run the same code.
+These hold for every size, pattern and layout. The proofs are checked for tables of F64, and other types run the same code. The one about Ints is checked for Ints, and those about solving for F32 too.
 - A write changes its own cell and no other. `set` accepts exactly the cells that are stored, and a write or a widening that's refused changes nothing.
 - A cell that's outside the stored shape, or isn't an entry, reads as the background.
 - A new table's entries are exactly the positions that were supplied.
@@ -98,10 +169,18 @@ These hold for every size, pattern and layout. The proofs are checked for tables
 - With a background of zero and a vector of finite items, `multiply` gives exactly what adding up each row of a full table from left to right would, rounding included.
 - With any background, `multiply_with` on Ints with `+%` and `*%` counts each cell of a row once, times its own item, and gives the exact answer whenever it fits in an Int. Other arithmetic runs the same code, but isn't proved.
 - Making and pricing a pattern, and building, reading, writing, converting, transposing, widening, listing, walking and `multiply` never panic, given enough memory, and their loops all end. For `multiply_with`, that's proved with floats and with Ints that wrap. Your own arithmetic may still panic.
+- Any answer from `solve` is finite, keeps the held values exactly, and, multiplied by the table as it was when prepared, gives back each free row's load within the tolerance. That's checked on every call. What's proved is that no answer skips the check, and that the check's sums are exactly `multiply`'s. Finding an answer is only tested.
+- A prepared system's `slots()` is never over its limit.
+- Preparing and solving never panic, given enough memory, and their loops all end. They only read the table and the system, which the compiler checks, so no solve affects a later one.
 
 ## What's only tested
 - A product of floats when the background isn't zero, or an item is infinite or NaN, on tables of up to 70,000 rows. The large tests use whole numbers, whose sums are exact.
 - That such a product is the same in every layout, and that unless a sum overflows, a row of n terms is within n epsilons of a full table's, relative to the total size of its terms. Both are tested on up to 7 rows.
 - A product with any other arithmetic, such as `+` on Ints, and that its failure reaches you.
 - That widening within a layout keeps every cell that was stored, padding included.
-- Which `Problem` a refusal gives, and its message.
+- That elimination rounds just as it would on the full table, on up to 24 rows, and that beams, rings, and tables of tiny or huge numbers get their answers.
+- That an answer, a refusal to solve and a system's slots are the same in every layout, on up to 7 rows.
+- That `slots()` counts what's described above, that a limit of just that many is accepted, and that a ring's and a beam's slots grow with their rows. A script tries tables of a million rows. Memory was only measured by hand.
+- That the unknown that a refusal names is undetermined, by comparing with exact arithmetic on up to 7 rows.
+- That preparing and solving refuse bad input, and with which problem.
+- Which `Problem` any other refusal gives, and its message.
