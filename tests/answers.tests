@@ -1,5 +1,4 @@
 // What has to hold of every answer, tried on generated tables.
-import arrays
 import banded { Layout, Misfit, Pattern, System, Table }
 import ./samples { Sketch, at }
 import ./systems { bits_of, refusal }
@@ -15,13 +14,10 @@ data Model<Number> {
 }
 
 fn floats(model: Model<i8>) -> Model<F64> {
-  Model {
-    sketch: model.sketch,
-    shift: model.shift,
-    cells: arrays.map(model.cells, n => (F64(n) + 0.5) / 7.0),
-    picks: model.picks,
-    items: arrays.map(model.items, n => F64(n) / 3.0),
-  }
+  var cells = [0.0; 11], items = [0.0; 7]
+  for i, n in model.cells { cells[i] = (F64(n) + 0.5) / 7.0 }
+  for i, n in model.items { items[i] = F64(n) / 3.0 }
+  Model { sketch: model.sketch, shift: model.shift, cells, picks: model.picks, items }
 }
 
 fn table_for(model: Model<F64>, layout: Layout? = none) -> Table<F64> {
