@@ -1,8 +1,9 @@
 # Notes
 
 ## Open questions about the spec
-- **May the layout decide whether a system fits its limit?** Here it doesn't. A system keeps just the entries of the free rows that aren't zero, at two slots each, so it takes the same slots in every layout. The alternative is to keep a copy of the table, which is smaller for a full band, and far larger for a ring that's stored as one.
-- **Which refusal comes first, if several apply?** Here preparing looks at the background, then the held unknowns, then the entries. After those it gives the limit or an undetermined unknown, whichever it meets first. Solving looks at the length, then the items, then the tolerance.
+- **Should a cutoff zero a tiny held value?** Here it doesn't, since rule 8 keeps held values exactly, and the cutoff's ticket doesn't lift that rule. Only free unknowns are cut off.
+- **What if the zeros make a row miss its load by more than the tolerance?** Here the solve is refused for that misfit, as rule 8 requires. `[1e12]` with a load of 0.1 and a cutoff of 1e-12 is one such. The alternative is to leave some tiny unknowns in the answer, with nothing to say so.
+- **May a cutoff turn a refusal into an answer?** Here it may, since only the answer with its zeros is checked, and it can fit better. Rule 12 then means the unknowns that a looser tolerance would give. The alternative is to check both answers, which is slower and refuses one that fits.
 
 ## Rules that must always hold
 1. A write never lands in another cell, and one that's refused changes nothing.
@@ -15,6 +16,8 @@
 8. Any answer that I get is finite, keeps my held values exactly, and, multiplied by the table as it was when prepared, gives back each free row's load within my tolerance.
 9. An answer doesn't depend on the layout, even in its rounding.
 10. Preparing and solving never change the table, and no solve, refused or not, affects a later one.
+11. Without a cutoff, or with a cutoff of 0, no unknown is cut off: I get exactly the answer or the refusal that elimination and rule 8 give.
+12. In any answer that I get, an unknown that's at least as large as my cutoff is exactly what it would be without one.
 
 ## Other rules
 The owner has settled these seven, and README.md gives their limits.
@@ -26,6 +29,10 @@ The owner has settled these seven, and README.md gives their limits.
 - When the background counts, floats are added in another order and grouping than from left to right, so they may round or overflow differently.
 - When the background counts, a product may overflow on a term or a sum that no row needs.
 
+The owner has settled these two of solving as well.
+- A system's slots don't depend on the layout, so neither does whether it fits its limit.
+- If several refusals apply, preparing looks at the background, then the held unknowns, then the entries. After those it gives the limit or an undetermined unknown, whichever it meets first. Solving looks at the length, then the items, then the tolerance, then the cutoff.
+
 Of tables:
 - A band needn't include the main diagonal, and one with no entries has no values.
 - A layout that's named isn't remembered, so the next rebuild takes the cheapest unless it's named again.
@@ -35,7 +42,9 @@ Of tables:
 - An infinite or NaN item in a vector reaches every row of the product, as in a full table, since zero times either is NaN.
 
 Of solving:
-- A background of -0 is zero, and a tolerance of -0 isn't negative.
+- A free unknown whose absolute value is less than the cutoff comes back as 0, with no minus sign. The cutoff is in the unknowns' units, and applies to one solve.
+- A cutoff that's negative, infinite or NaN is refused.
+- A background of -0 is zero, and a tolerance or a cutoff of -0 isn't negative.
 - An infinite or NaN entry is refused even in a held row, which solving never reads.
 - If several held unknowns are outside the table, the first in the list is named.
 - An infinite tolerance accepts any finite misfit.
