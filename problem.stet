@@ -48,6 +48,7 @@ pub type SolveProblem =
   | wrong_length(Int)     // The list has this many items, and not one for each row.
   | item_not_finite(Int)  // This is the first such item.
   | bad_tolerance
+  | bad_cutoff
   | not_finite      // The answer or a misfit overflowed.
   | misfit(Misfit)  // This is the largest, and the first of equals.
 
@@ -57,6 +58,7 @@ pub SolveProblem is Shown {
       :wrong_length(length) => "a list of {length} items doesn't have one for each row"
       :item_not_finite(item) => "item {item} is infinite or NaN"
       :bad_tolerance => "a tolerance can't be negative or NaN"
+      :bad_cutoff => "a cutoff can't be negative, infinite or NaN"
       :not_finite => "the answer or a misfit is infinite or NaN"
       :misfit(worst) =>
         "row {worst.row} misses its load by {worst.amount}, which is over the tolerance"

@@ -108,8 +108,9 @@ fn scale_for<T: Float + Ordered>(cells: [Cell<T>]) -> T {
 
 // Returns every unknown. `given` has an item for each row: its load if its unknown is free, or else
 // that unknown's value. No free row of the table times the answer is further than `tolerance` from
-// its load.
-pub fn System.solve(self, given: [T], tolerance: T) -> List<T> fails SolveProblem {
+// its load. A free unknown whose absolute value is less than `cutoff` is given as 0.
+pub fn System.solve(self, given: [T], tolerance: T, cutoff: T = T(0)) -> List<T>
+    fails SolveProblem {
   claim never panics
   claim terminates
   claim if succeeds { @is_answer(result, given, tolerance) }
@@ -117,12 +118,18 @@ pub fn System.solve(self, given: [T], tolerance: T) -> List<T> fails SolveProble
   if given.size != @is_held.size { fail :wrong_length(given.size) }
   if given.find_where(item => not item.is_finite()) is some(i) { fail :item_not_finite(i) }
   if tolerance.is_nan() or tolerance < T(0) { fail :bad_tolerance }
+  if not cutoff.is_finite() or cutoff < T(0) { fail :bad_cutoff }
 
   var answer = @factors.solve(@free_loads(given))
   for row, is_held in @is_held {
-    if is_held { answer[row] = given[row] }
+    if is_held {
+      answer[row] = given[row]
+    } else if answer[row].abs() < cutoff {
+      answer[row] = T(0)
+    }
   }
 
+  // This comes after the cutoff, since a tiny unknown may carry a large load.
   @check(answer, given, tolerance)
   answer
 }

@@ -47,8 +47,13 @@ pub fn is_close(answer: [F64], expected: [F64]) -> Bool {
 
 pub fn bits_of(items: [F64]) -> List<u64> { items.map(item => item.bits()) }
 
-pub fn refusal(system: System<F64>, given: [F64], tolerance: F64) -> SolveProblem? {
-  _ = system.solve(given, tolerance) catch problem { return problem }
+pub fn refusal(
+  system: System<F64>,
+  given: [F64],
+  tolerance: F64,
+  cutoff: F64 = 0.0,
+) -> SolveProblem? {
+  _ = system.solve(given, tolerance, cutoff) catch problem { return problem }
   none
 }
 
