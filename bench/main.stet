@@ -60,6 +60,10 @@ fn measure_solving(name: Str, pattern: Pattern) {
   system = System.prepare(table)
   loads = table.multiply(List.filled(pattern.size, 1.0))
   timed("solve", () => system.solve(loads, 1e-9).sum())
+
+  one_load = List.filled_by(pattern.size, row => if row == 0 { 1.0 } else { 0.0 })
+  timed("solve one load", () => system.solve(one_load, 1e-9).count(x => x != 0.0))
+  timed("solve with a cutoff", () => system.solve(one_load, 1e-9, 1e-12).count(x => x != 0.0))
 }
 
 fn main() {

@@ -50,6 +50,14 @@ fn main() {
   ensure(not is_over(ring, system.slots()), "a limit of just the ring's slots is accepted")
   ensure(is_over(ring, system.slots() - 1), "a limit of one less is refused")
 
+  one_load = List.filled_by(size, row => if row == 0 { 1.0 } else { 0.0 })
+  answer = system.solve(one_load, 1e-9, cutoff: 1e-12)
+  ensure((answer[0] - 0.2886751346).abs() <= 1e-9, "the loaded unknown is 0.2886751346")
+  for row, unknown in answer {
+    is_near = row <= 20 or row >= 999_980
+    ensure(is_near == (unknown.bits() != 0), "a cutoff leaves just the 41 unknowns near the load")
+  }
+
   // This is a skyline whose columns are slow to walk, since its last row is full.
   hub = table_of(row => if row == size - 1 { List.filled_by(row, i => i) } else { [row - 1] })
   loads = hub.multiply(List.filled(size, 1.0))

@@ -3,6 +3,9 @@ import banded { Layout, Misfit, Pattern, System, Table }
 import ./samples { Sketch, at }
 import ./systems { bits_of, refusal }
 
+// These take none of an ordinary model's unknowns, its dust, many of them, and all of them.
+const cutoffs: [F64; 4] = [0.0, 1e-12, 1.0, F64.max_value()]
+
 // A table, its held unknowns and a list. Each row has an entry in the column `shift` to the right
 // of the main diagonal, so that most tables can be solved, often only by exchanging rows.
 data Model<Number> {
@@ -34,18 +37,18 @@ fn held_for(model: Model<F64>) -> List<Int> {
 }
 
 // The answer's bits, or else the refusal.
-fn outcome(model: Model<F64>, layout: Layout?, tolerance: F64) -> Text {
+fn outcome(model: Model<F64>, layout: Layout?, tolerance: F64, cutoff: F64) -> Text {
   system = System.prepare(table_for(model, layout), held_for(model)) catch e { return "{e}" }
-  "{bits_of(system.solve(model.items[..model.sketch.size], tolerance))}" catch e { "{e}" }
+  "{bits_of(system.solve(model.items[..model.sketch.size], tolerance, cutoff))}" catch e { "{e}" }
 }
 
 // Works out the misfits with `multiply`, and expects the largest to be just where refusals begin.
-fn check_answer(model: Model<F64>) {
+fn check_answer(model: Model<F64>, cutoff: F64) {
   table = table_for(model)
   held = held_for(model)
   given = model.items[..table.size()]
   system = System.prepare(table, held) catch _ { return }
-  answer = system.solve(given, F64.infinity()) catch _ { return }
+  answer = system.solve(given, F64.infinity(), cutoff) catch _ { return }
   expect answer.size == given.size and answer.all(unknown => unknown.is_finite())
   expect held.all(row => answer[row].bits() == given[row].bits())
 
@@ -60,25 +63,50 @@ fn check_answer(model: Model<F64>) {
   amount = misfits.max() else return
   if amount > 0.0 {
     row = misfits.find(amount) else never
-    expect refusal(system, given, amount.nextafter(0.0)) == :misfit(Misfit { row, amount })
+    expect refusal(system, given, amount.nextafter(0.0), cutoff) == :misfit(Misfit { row, amount })
   }
 
-  expect bits_of(system.solve(given, amount)) == bits_of(answer)
+  expect bits_of(system.solve(given, amount, cutoff)) == bits_of(answer)
 }
 
 test "an answer keeps the held values, and is refused just when it misses a load" (
   ordinary: Model<i8>,
   extreme: Model<F64>,
 ) {
-  check_answer(floats(ordinary))
-  check_answer(extreme)
+  for cutoff in cutoffs {
+    check_answer(floats(ordinary), cutoff)
+    check_answer(extreme, cutoff)
+  }
+}
+
+test "a cutoff zeroes the free unknowns that are under it, and changes no other" (
+  ordinary: Model<i8>,
+) {
+  model = floats(ordinary)
+  held = held_for(model)
+  given = model.items[..model.sketch.size]
+  system = System.prepare(table_for(model), held) catch _ { return }
+  uncut = system.solve(given, F64.infinity()) catch _ { return }
+
+  // Each unknown is tried as a tie with the cutoff, and as just under it.
+  for tie in uncut {
+    for cutoff in [tie.abs(), tie.abs().nextafter(F64.infinity())] {
+      expected = List.filled_by(uncut.size, row => {
+        if -cutoff < uncut[row] < cutoff and not held.has(row) { 0.0 } else { uncut[row] }
+      })
+
+      expect bits_of(system.solve(given, F64.infinity(), cutoff)) == bits_of(expected)
+    }
+  }
 }
 
 test "every layout gives the same answer or refusal" (ordinary: Model<i8>, extreme: Model<F64>) {
   layout = each(Layout.all)
   for model in [floats(ordinary), extreme] {
     for tolerance in [0.0, F64.infinity()] {
-      expect outcome(model, layout, tolerance) == outcome(model, none, tolerance)
+      for cutoff in cutoffs {
+        expect outcome(model, layout, tolerance, cutoff) == outcome(model, none, tolerance, cutoff)
+      }
     }
   }
 }
