@@ -161,13 +161,14 @@ proof fn wraps_once(table: Table<Int>, row: Int, end: Int, vector: [Int]) {
 }
 
 // Any answer is finite, keeps the held values, and gives back each free row's load within the
-// tolerance when the table multiplies it.
+// tolerance when the table multiplies it, whatever the cutoff is.
 fn prepare_and_solve<T: Float + Ordered>(
   table: Table<T>,
   held: [Int],
   limit: Int,
   given: [T],
   tolerance: T,
+  cutoff: T,
 ) -> List<T> {
   claim if succeeds {
     result.size == table.size()
@@ -179,15 +180,55 @@ fn prepare_and_solve<T: Float + Ordered>(
   }
 
   system = System.prepare(table, held, limit)
-  answer = system.solve(given, tolerance)
+  answer = system.solve(given, tolerance, cutoff)
   proof system.multiplies_as(table, held, answer)
   answer
 }
 
-pub fn solve_f64(table: Table<F64>, held: [Int], limit: Int, given: [F64], tolerance: F64) {
-  _ = prepare_and_solve(table, held, limit, given, tolerance)
+// A cutoff turns the free unknowns that are under it into 0, and leaves every other exactly as it
+// is without one. The tolerances may differ, so this covers an answer that only fits with its
+// zeros.
+fn solve_both_ways<T: Float + Ordered>(
+  table: Table<T>,
+  held: [Int],
+  given: [T],
+  tolerance: T,
+  other_tolerance: T,
+  cutoff: T,
+) -> (List<T>, List<T>) {
+  claim if succeeds {
+    (cut, uncut) = result
+    cut.size == table.size() and uncut.size == table.size() and every row, unknown in uncut {
+      identical(cut[row], if held.has(row) or unknown.abs() >= cutoff { unknown } else { T(0) })
+    }
+  }
+
+  system = System.prepare(table, held)
+  (system.solve(given, tolerance, cutoff), system.solve(given, other_tolerance))
 }
 
-pub fn solve_f32(table: Table<F32>, held: [Int], limit: Int, given: [F32], tolerance: F32) {
-  _ = prepare_and_solve(table, held, limit, given, tolerance)
+pub fn solve_f64(
+  table: Table<F64>,
+  held: [Int],
+  limit: Int,
+  given: [F64],
+  tolerance: F64,
+  other_tolerance: F64,
+  cutoff: F64,
+) {
+  _ = prepare_and_solve(table, held, limit, given, tolerance, cutoff)
+  _ = solve_both_ways(table, held, given, tolerance, other_tolerance, cutoff)
+}
+
+pub fn solve_f32(
+  table: Table<F32>,
+  held: [Int],
+  limit: Int,
+  given: [F32],
+  tolerance: F32,
+  other_tolerance: F32,
+  cutoff: F32,
+) {
+  _ = prepare_and_solve(table, held, limit, given, tolerance, cutoff)
+  _ = solve_both_ways(table, held, given, tolerance, other_tolerance, cutoff)
 }

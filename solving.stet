@@ -114,6 +114,11 @@ pub fn System.solve(self, given: [T], tolerance: T, cutoff: T = T(0)) -> List<T>
   claim never panics
   claim terminates
   claim if succeeds { @is_answer(result, given, tolerance) }
+  claim if succeeds {
+    @is_cut_off(result, @factors.solve(@free_loads(given)), cutoff)
+  }
+
+  claim if succeeds { T(0) <= cutoff <= T.max_value() }
 
   if given.size != @is_held.size { fail :wrong_length(given.size) }
   if given.find_where(item => not item.is_finite()) is some(i) { fail :item_not_finite(i) }

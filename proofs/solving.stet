@@ -16,6 +16,13 @@ internal spec fn System.is_answer(self, answer: [T], given: [T], tolerance: T) -
     and @fits(answer, given, tolerance)
 }
 
+// Each free unknown is what elimination found, or else 0 if that's under the cutoff.
+spec fn System.is_cut_off(self, answer: [T], found: [T], cutoff: T) -> Bool {
+  answer.size == @is_held.size and found.size == @is_held.size and every row, is_held in @is_held {
+    is_held or identical(answer[row], if -cutoff < found[row] < cutoff { T(0) } else { found[row] })
+  }
+}
+
 spec fn System.fits(self, answer: [T], given: [T], tolerance: T) -> Bool {
   require given.size == @is_held.size
 
