@@ -122,7 +122,7 @@ fn main() {
 |-|-|
 | `System.prepare(table, held, limit)` | Returns a system, which later changes to the table don't affect. `held` may be in any order, and may repeat. Leave it out to hold nothing, and leave out `limit` to allow any number of slots. |
 | `system.slots()` | Says how many slots it takes, counting its indexes and what it keeps of the table. That's the same in every layout. |
-| `system.solve(given, tolerance)` | Returns every unknown. `given` has an item for each row: its load if its unknown is free, or else that unknown's value. |
+| `system.solve(given, tolerance, cutoff)` | Returns every unknown. `given` has an item for each row: its load if its unknown is free, or else that unknown's value. Leave out the [`cutoff`](#tiny-unknowns) to keep tiny unknowns. |
 
 A free row's *misfit* is the absolute difference between its load and its item in `table.multiply(answer)`. You only get an answer if it's finite and no misfit exceeds the tolerance. The tolerance is in the loads' units, and has to allow for rounding, which is about an epsilon of the largest term in a row.
 
@@ -143,10 +143,26 @@ The method is elimination with row exchanges, so the table needn't be symmetric,
 | `:wrong_length(length)` | The list doesn't have one item for each row. |
 | `:item_not_finite(index)` | An item is infinite or NaN. This is the first. |
 | `:bad_tolerance` | The tolerance is negative or NaN. |
+| `:bad_cutoff` | The cutoff is negative, infinite or NaN. |
 | `:not_finite` | The answer or a misfit is infinite or NaN. |
 | `:misfit(Misfit { row, amount })` | A misfit exceeds the tolerance. This is the largest, and the first of equals. |
 
 A system of n rows takes 6n + 4 slots, and two more for each number that it keeps: the free rows' entries that aren't zero, and the cells that elimination leaves on either side of its pivots. A ring takes up to about 24n. Unknowns aren't renumbered, so a grid takes about 4n times its width, and scattered entries or a full row can take n². Running out of memory stops the program, so give a limit if you aren't sure. Accepted or refused, preparing takes at most about twice the limit in memory, at 8 bytes for a slot.
+
+### Tiny unknowns
+Rounding leaves dust in an answer, such as a slope of 1.4e-15 where a beam is level. Give a *cutoff*, and each free unknown whose absolute value is less than that comes back as exactly 0, with no minus sign. The others are just what they'd be without it.
+
+```stet
+  // The same beam, supported at both ends and loaded in the middle, where unknown 3 is its slope.
+  supported = System.prepare(beam, [0, 4])
+  loads = [0.0, 0.0, -7.0, 0.0, 0.0, 0.0]
+  Console.print("{supported.solve(loads, 1e-9)[3]}")  // 6.938893903907228e-17
+  Console.print("{supported.solve(loads, 1e-9, cutoff: 1e-12)[3]}")  // 0
+```
+
+The cutoff is in the unknowns' units, and applies to that one solve. Leaving it out is the same as giving 0 or -0, which changes nothing.
+- A held value is kept exactly, however tiny it is.
+- The tolerance applies to the answer that you get, with its zeros. In a stiff model, a tiny unknown can carry a large load: `[1e12]` with a load of 0.1 has the answer 1e-13, so a cutoff of 1e-12 makes it miss by 0.1, and it's refused with `:misfit`. Lower the cutoff or raise the tolerance. The zeros can also bring an answer within a tolerance that it would have missed.
 
 ## Speed
 `get` and `set` take constant time, apart from a binary search among the diagonals. Converting, transposing and widening rebuild the table, so give `widen` all of your new positions at once. A skyline's column walk asks each row that's within reach of its longest, so use `entries_by_column` to go through every column.
@@ -155,7 +171,7 @@ Don't fill an empty table with `set_widening`, since it may rebuild for nearly e
 
 Empty rows aren't free. Listing and rebuilding visit every row, and pricing a skyline takes at least 8 bytes for every row. `cheapest` prices one too, unless another layout costs no more than a skyline's index.
 
-bench/main.stet times each call. With a million rows and five entries in each, one run took about 8 ms to multiply, 4 to 7 ms for each million reads, and 120 to 240 ms to rebuild. A background that isn't zero made multiplying take 250 to 450 ms. Preparing such a table, or a ring, took about 400 ms, and each solve about 60 ms.
+bench/main.stet times each call. With a million rows and five entries in each, one run took about 8 ms to multiply, 4 to 7 ms for each million reads, and 120 to 240 ms to rebuild. A background that isn't zero made multiplying take 250 to 450 ms. Preparing such a table, or a ring, took about 400 ms, and each solve about 60 ms, with or without a cutoff.
 
 ## What's proved
 These hold for every size, pattern and layout. The proofs are checked for tables of F64, and other types run the same code. The one about Ints is checked for Ints, and those about solving for F32 too.
@@ -169,7 +185,8 @@ These hold for every size, pattern and layout. The proofs are checked for tables
 - With a background of zero and a vector of finite items, `multiply` gives exactly what adding up each row of a full table from left to right would, rounding included.
 - With any background, `multiply_with` on Ints with `+%` and `*%` counts each cell of a row once, times its own item, and gives the exact answer whenever it fits in an Int. Other arithmetic runs the same code, but isn't proved.
 - Making and pricing a pattern, and building, reading, writing, converting, transposing, widening, listing, walking and `multiply` never panic, given enough memory, and their loops all end. For `multiply_with`, that's proved with floats and with Ints that wrap. Your own arithmetic may still panic.
-- Any answer from `solve` is finite, keeps the held values exactly, and, multiplied by the table as it was when prepared, gives back each free row's load within the tolerance. That's checked on every call. What's proved is that no answer skips the check, and that the check's sums are exactly `multiply`'s. Finding an answer is only tested.
+- Any answer from `solve`, with or without a cutoff, is finite, keeps the held values exactly, and, multiplied by the table as it was when prepared, gives back each free row's load within the tolerance. That's checked on every call. What's proved is that no answer skips the check, and that the check's sums are exactly `multiply`'s. Finding an answer is only tested.
+- In any answer, a free unknown that's under the cutoff is 0 with no minus sign, and every other unknown is exactly what it is in an answer without a cutoff. A cutoff of 0 changes no unknown, and one that's negative, infinite or NaN never gets an answer. That a good cutoff does get one is only tested.
 - A prepared system's `slots()` is never over its limit.
 - Preparing and solving never panic, given enough memory, and their loops all end. They only read the table and the system, which the compiler checks, so no solve affects a later one.
 
@@ -180,6 +197,7 @@ These hold for every size, pattern and layout. The proofs are checked for tables
 - That widening within a layout keeps every cell that was stored, padding included.
 - That elimination rounds just as it would on the full table, on up to 24 rows, and that beams, rings, and tables of tiny or huge numbers get their answers.
 - That an answer, a refusal to solve and a system's slots are the same in every layout, on up to 7 rows.
+- That a solve is refused for its misfit just when the answer, with any zeros from its cutoff, misses a load by more than the tolerance, on up to 7 rows.
 - That `slots()` counts what's described above, that a limit of just that many is accepted, and that a ring's and a beam's slots grow with their rows. A script tries tables of a million rows. Memory was only measured by hand.
 - That the unknown that a refusal names is undetermined, by comparing with exact arithmetic on up to 7 rows.
 - That preparing and solving refuse bad input, and with which problem.
