@@ -174,31 +174,46 @@ Empty rows aren't free. Listing and rebuilding visit every row, and pricing a sk
 bench/main.stet times each call. With a million rows and five entries in each, one run took about 8 ms to multiply, 4 to 7 ms for each million reads, and 120 to 240 ms to rebuild. A background that isn't zero made multiplying take 250 to 450 ms. Preparing such a table, or a ring, took about 400 ms, and each solve about 60 ms, with or without a cutoff.
 
 ## What's proved
-These hold for every size, pattern and layout. The proofs are checked for tables of F64, and other types run the same code. The one about Ints is checked for Ints, and those about solving for F32 too.
-- A write changes its own cell and no other. `set` accepts exactly the cells that are stored, and a write or a widening that's refused changes nothing.
+These hold for every size, pattern and layout, given enough memory. They're proved for tables of F64, and those about solving for F32 too. Other types run the same code.
+
+**Reading and writing**
+- A new table's entries are exactly the positions that you supplied.
 - A cell that's outside the stored shape, or isn't an entry, reads as the background.
-- A new table's entries are exactly the positions that were supplied.
-- A pattern's prices follow the table of layouts above. So do the price and the stored cells of a table that's built or rebuilt, and it holds as many values as its price says. shapes/layout.stet states that table for the proofs, apart from the code that works out prices.
-- Unless you name a layout, a table that's built or rebuilt gets the cheapest by those prices, and a tie goes to the one that's listed first. No band, list of diagonals or skyline that holds its entries takes fewer slots. That includes a rebuild by `set_widening`, which leaves the shape alone if the cell is already stored.
-- Converting, transposing and widening keep every entry and its value, and add none but those that you ask for. They fail only for a position that's outside the table, or a layout that needs more than 2^48 values by the table above.
-- Each step of a walk gives the next entry of its row or column, and the walk ends only when there are no more. `pattern()`, `entries` and `entries_by_column` give each entry once, in order, and nothing else.
+- A write changes its own cell and no other. `set` accepts exactly the cells that are stored.
+- A write or a widening that's refused changes nothing.
+- A walk gives each entry of its row or column once, in order, and nothing else. `pattern()`, `entries` and `entries_by_column` do the same for the whole table.
+
+**Layouts**
+- Prices and stored cells are as [The layouts](#the-layouts) says, and a table holds as many values as its price says.
+- Unless you name a layout, a table gets the cheapest whenever it's built or rebuilt, and a tie goes to the one that's listed first. No band, list of diagonals or skyline could hold its entries in fewer slots. `set_widening` only rebuilds for a cell that isn't stored.
+- Converting, transposing and widening keep every entry and its value, and add none but those that you ask for. They fail only for a position that's outside the table, or a layout that needs more than 2^48 values.
+
+**Products**
 - With a background of zero and a vector of finite items, `multiply` gives exactly what adding up each row of a full table from left to right would, rounding included.
-- With any background, `multiply_with` on Ints with `+%` and `*%` counts each cell of a row once, times its own item, and gives the exact answer whenever it fits in an Int. Other arithmetic runs the same code, but isn't proved.
-- Making and pricing a pattern, and building, reading, writing, converting, transposing, widening, listing, walking and `multiply` never panic, given enough memory, and their loops all end. For `multiply_with`, that's proved with floats and with Ints that wrap. Your own arithmetic may still panic.
-- Any answer from `solve`, with or without a cutoff, is finite, keeps the held values exactly, and, multiplied by the table as it was when prepared, gives back each free row's load within the tolerance. That's checked on every call. What's proved is that no answer skips the check, and that the check's sums are exactly `multiply`'s. Finding an answer is only tested.
-- In any answer, a free unknown that's under the cutoff is 0 with no minus sign, and every other unknown is exactly what it is in an answer without a cutoff. A cutoff of 0 changes no unknown, and one that's negative, infinite or NaN never gets an answer. That a good cutoff does get one is only tested.
-- A prepared system's `slots()` is never over its limit.
-- Preparing and solving never panic, given enough memory, and their loops all end. They only read the table and the system, which the compiler checks, so no solve affects a later one.
+- With any background, `multiply_with` on Ints that wrap (`+%` and `*%`) gives the exact answer whenever it fits in an Int.
+
+**Solving**
+
+It isn't proved that you get an answer, or that a refusal is right. Some tables that have an answer are refused, as [REVIEWS.md](REVIEWS.md) shows. What's proved is about the answers and systems that you do get.
+- An answer is finite and keeps your held values exactly. Multiplied by the table as it was when prepared, it gives back each free row's load within your tolerance. That's checked on every call, after any cutoff, and the proof is that no answer escapes the check. It doesn't show that the unknowns are close to the true ones.
+- A cutoff turns each free unknown that's under it into 0, with no minus sign, and leaves every other exactly as it would be without one. So a cutoff of 0 changes no unknown.
+- A cutoff that's negative, infinite or NaN never gets an answer.
+- The number that `slots()` gives is never over your limit. That it counts all of a system's slots is only tested.
+- Preparing doesn't change the table, and no solve affects a later one. The compiler checks that they only read.
+
+**No panics or endless loops**
+- Making and pricing a pattern, and building, reading, writing, converting, transposing, widening, listing, walking, `multiply`, preparing and solving all end without a panic.
+- So does `multiply_with`, with a float's `+` and `*` or with Ints that wrap. Other arithmetic may panic, as plain Ints do when they overflow.
 
 ## What's only tested
 - A product of floats when the background isn't zero, or an item is infinite or NaN, on tables of up to 70,000 rows. The large tests use whole numbers, whose sums are exact.
 - That such a product is the same in every layout, and that unless a sum overflows, a row of n terms is within n epsilons of a full table's, relative to the total size of its terms. Both are tested on up to 7 rows.
 - A product with any other arithmetic, such as `+` on Ints, and that its failure reaches you.
 - That widening within a layout keeps every cell that was stored, padding included.
-- That elimination rounds just as it would on the full table, on up to 24 rows, and that beams, rings, and tables of tiny or huge numbers get their answers.
+- That elimination rounds just as it would on the full table, on up to 24 rows, and that some sample beams, rings, and tables of tiny or huge numbers get their answers.
 - That an answer, a refusal to solve and a system's slots are the same in every layout, on up to 7 rows.
 - That a solve is refused for its misfit just when the answer, with any zeros from its cutoff, misses a load by more than the tolerance, on up to 7 rows.
 - That `slots()` counts what's described above, that a limit of just that many is accepted, and that a ring's and a beam's slots grow with their rows. A script tries tables of a million rows. Memory was only measured by hand.
-- That the unknown that a refusal names is undetermined, by comparing with exact arithmetic on up to 7 rows.
-- That preparing and solving refuse bad input, and with which problem.
+- That the unknown that a refusal names is undetermined, by comparing with exact arithmetic on up to 7 rows. Those tests mix the columns' units but not the rows', where REVIEWS.md shows a wrong name.
+- That preparing and solving refuse bad input, and with which problem, and that a good cutoff is accepted.
 - Which `Problem` any other refusal gives, and its message.
