@@ -52,3 +52,37 @@ All of it used callers that aren't committed.
 - 3,000 runs of writes, widenings, conversions and transposes against a full table, with sums and shortest paths as products. A table of 2^31 rows, and indexes at the ends of Int.
 - README's examples, and tables of Int, F32 and Text, in a program that adds the package and is released.
 - Slips planted in a scratch copy, to see what the proofs cover. They caught panics and an ignored limit, even in F32 alone, and a default cutoff that isn't 0. They allowed refusing every table over 50 rows, refusing a cutoff of 0, naming the wrong unknown, and a `slots()` that counts too few.
+
+## 2027-01-07, of 40276c0
+A second review of the same code, which looked where the first didn't. It found one bug, which has bug 2's symptom but not its mixed units. Bugs 1 and 2 are still open. Examples have the same defaults as above.
+
+### Bug 3: a hinged beam's refusal names an unknown on its supported side
+**Input.** In F32, take a table of 305 rows and the element `[12, 30, -12, 30], [30, 100, -30, 50], [-12, -30, 12, -30], [30, 50, -30, 100]`, which is a beam's of length 5. Add it into rows and columns 2e to 2e + 3, for e from 0 to 149. Add it once more into rows and columns 300, 302, 303 and 304. Prepare it with unknowns 0 and 1 held. That's a clamped beam with one more element hinged to its tip, and every number is exact in F32.
+
+**Right answer.** `:undetermined` with 302, 303 or 304. Only the last element can swing, and exact arithmetic finds just those three loose. README.md and the solving ticket both say that the unknown that's named is undetermined.
+
+**What it did.** `:undetermined(300)`, in all three layouts. That's the deflection of the clamped beam's tip, which the wall fixes. A user who holds 300, as that suggests, then gets a system, though the last element still swings.
+
+With 100 elements or fewer, no beam that was tried got a wrong name. With 200 elements of length 25, it names 342, well inside the clamped part. F64 gave no wrong name on up to 100,000 elements. It's a small bug, since F32 is too coarse for this beam anyway: with 303 held, the tip's deflection is 58% off.
+
+### More gaps for the owner to decide
+README.md admits each of these, at least in general terms. They were tried, and could hurt a user. The worst is first.
+- **A plain pipe in F32 gets a very wrong answer, and no tolerance would show it.** Join 10,000 nodes in a line by `[1, -1], [-1, 1]`, and hold both ends at 1, with no loads. Every pressure should be 1, but the middle one is 0.51. With 100,000 nodes it's 8e-7. The largest misfit is under 2e-7, which is just rounding, so a tolerance of 1e-6 accepts both. That's worse than the long beam above, which a tight tolerance refuses. F64 is right to within 1e-9.
+- **A chain with one full row can take n² slots to solve,** though its skyline is small. A queue's steady state is one such: row i has 3, -7 and 4 in columns i - 1 to i + 1, row 0 has -3 and 4, and the last row is all ones. With 16,000 rows it took 256 million slots and 20 s, so 100,000 would need about 80 GB. With the 3 and the 4 swapped, 100,000 rows took 20 slots each and under 0.5 s. So a user can't tell from the pattern, and by default there's no limit.
+- **One row in much larger units can spoil a sound table.** `[2, 1e17, 1e17], [1, 1, 0], [1, 0, 1]` is refused as `:undetermined(2)`, but is solved exactly once its first row is divided by 1e17. In F32, 1e8 is enough. `[2, 2e20], [1, 1]` with the loads `[2e20, 2]` should give `[1, 1]`. It's refused at 1e-9, and at 5e4, the epsilon of 2e20 that README suggests, it gives `[0, 1]`.
+- **A long chain can need a far looser tolerance than README's "about an epsilon".** In F32, take a million rows of -1, 1.5, -1, with loads that make every unknown 1. It misses by 1e-4, which is 550 epsilons of its largest term, so a tolerance of 1e-5 is refused.
+- **A skyline's column walks can take n² steps even if every row is short.** One entry in the far corner is enough, though README blames the longest row. With 100,000 rows of at most 10 cells, walking every column took 2.9 s.
+
+README doesn't mention one more. **An importer can't use all of the proof that nothing panics.** A program that says `must not panic` isn't released if it calls `set`, `set_widening`, `multiply` or `prepare`. A function that says `claim never panics` is proved if it builds, writes, transposes, prepares and solves, but not if it also calls `multiply`. No panic was seen, and the cause may lie in the toolchain.
+
+### What was tried
+All of it used callers that aren't committed. Only what's listed above went wrong.
+- 154 closed beams on springs, and 4,230 symmetric rings with five entries in a row, with loads made from known answers. None showed bug 1.
+- 30,000 chains, bands and pipe networks of 10 to 300 rows, and about 1,400 hinged beams, in F64 and F32. Each unknown that a refusal named was compared with the ones that are really loose.
+- Pipe networks with both pressures and flows as unknowns, and resistances from 1e3 to 3e13, against exact fractions. Beams in meters and in millimeters, against their formulas.
+- Rings with a held unknown, scaled by powers of two across the whole range of both floats, including the subnormal numbers.
+- Products, transposes and column walks of complex tables with up to 40 scattered diagonals, at sizes around 64, 1,024 and 2,048, against a full table.
+- A released importer with tables of Bool, u8, optionals, lists, records and tables, products of Bools and Sets, and eight tasks that solve one system. `stet prove deps` passes there. Writing to a table during a walk doesn't compile.
+- The demo and the benchmark, whose times are close to README's.
+
+Builds for JavaScript and Wasm weren't tried.
