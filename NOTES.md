@@ -1,9 +1,7 @@
 # Notes
 
 ## Open questions about the spec
-- **Should a cutoff zero a tiny held value?** Here it doesn't, since rule 8 keeps held values exactly, and the cutoff's ticket doesn't lift that rule. Only free unknowns are cut off.
-- **What if the zeros make a row miss its load by more than the tolerance?** Here the solve is refused for that misfit, as rule 8 requires. `[1e12]` with a load of 0.1 and a cutoff of 1e-12 is one such. The alternative is to leave some tiny unknowns in the answer, with nothing to say so.
-- **May a cutoff turn a refusal into an answer?** Here it may, since only the answer with its zeros is checked, and it can fit better. Rule 12 then means the unknowns that a looser tolerance would give. The alternative is to check both answers, which is slower and refuses one that fits.
+None.
 
 ## Rules that must always hold
 1. A write never lands in another cell, and one that's refused changes nothing.
@@ -29,9 +27,12 @@ The owner has settled these seven, and README.md gives their limits.
 - When the background counts, floats are added in another order and grouping than from left to right, so they may round or overflow differently.
 - When the background counts, a product may overflow on a term or a sum that no row needs.
 
-The owner has settled these two of solving as well.
+The owner has settled these five of solving as well.
 - A system's slots don't depend on the layout, so neither does whether it fits its limit.
 - If several refusals apply, preparing looks at the background, then the held unknowns, then the entries. After those it gives the limit or an undetermined unknown, whichever it meets first. Solving looks at the length, then the items, then the tolerance, then the cutoff.
+- A cutoff keeps a tiny held value. Only free unknowns are cut off.
+- If a cutoff's zeros make a row miss its load by more than the tolerance, the solve is refused for that misfit.
+- A cutoff may turn a refusal into an answer, since only the answer with its zeros is checked. Rule 12 then means the unknowns that a looser tolerance would give.
 
 Of tables:
 - A band needn't include the main diagonal, and one with no entries has no values.
