@@ -34,7 +34,24 @@ fn are_ones(answer: [F64]) -> Bool {
   answer.size == size and answer.all(unknown => (unknown - 1.0).abs() <= 1e-9)
 }
 
+// Rounding adds up along this chain, since elimination carries one row past many pivots.
+fn solve_f32_chain() {
+  positions = List
+    .filled_by(3 * size, n => Position { row: n / 3, column: n / 3 + n % 3 - 1 })
+    .filter(at => 0 <= at.column < size)
+  var chain = Table(Pattern(size, positions), F32(0))
+  for at in positions {
+    chain.set(at.row, at.column, if at.row == at.column { 1.5 } else { -1.0 })
+  }
+
+  loads = List.filled_by(size, row => F32(if row == 0 or row == size - 1 { 0.5 } else { -0.5 }))
+  answer = System.prepare(chain).solve(loads, 1e-5)
+  ensure(answer.all(unknown => (unknown - 1.0).abs() <= 1e-5), "the F32 chain's unknowns are all 1")
+}
+
 fn main() {
+  solve_f32_chain()
+
   grid = table_of(row => {
     beside = [row - 1, row + 1].filter(column => column.floor_div(1000) == row / 1000)
     beside + [row - 1000, row + 1000]

@@ -67,3 +67,22 @@ pub fn ring_of(size: Int, left: F64, middle: F64, right: F64) -> Table<F64> {
 
   table
 }
+
+// Adds each value into its cell. A cell may be given more than once.
+pub fn assembled<T: Float + Ordered>(
+  size: Int,
+  parts: [(Position, F64)],
+  layout: Layout? = none,
+) -> Table<T> {
+  var table = Table(Pattern(size, parts.map(part => part.0)), T(0), layout)
+  for (cell, value) in parts {
+    table.set(cell.row, cell.column, table.get(cell.row, cell.column) + T(value))
+  }
+
+  table
+}
+
+pub fn is_within<T: Float + Ordered>(answer: [T], expected: [F64], gap: F64) -> Bool {
+  answer.size == expected.size
+    and List.filled_by(answer.size, i => (F64(answer[i]) - expected[i]).abs()).all(d => d <= gap)
+}
