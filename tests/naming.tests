@@ -1,0 +1,33 @@
+// Which unknown a refusal names.
+import banded { Layout, Position, System }
+import ./samples { at, cells_of }
+import ./systems { assembled }
+
+// A beam of 2 * elements + 3 unknowns. Element `hinge` starts with a slope of its own, which is
+// unknown 2 * hinge + 2. If the beam's left end is clamped, just that and those after it can swing.
+fn hinged_beam(elements: Int, hinge: Int, length: F64) -> List<(Position, F64)> {
+  (side, square) = (6.0 * length, length * length)
+  element = [
+    [12.0, side, -12.0, side],
+    [side, 4.0 * square, -side, 2.0 * square],
+    [-12.0, -side, 12.0, -side],
+    [side, 2.0 * square, -side, 4.0 * square],
+  ]
+
+  var parts = List<(Position, F64)>()
+  for e in 0..elements {
+    unknowns = List.filled_by(4, i => 2 * e + i + if (e, i) > (hinge, 0) { 1 } else { 0 })
+    for cell in cells_of(4) {
+      parts.push((at(unknowns[cell.row], unknowns[cell.column]), element[cell.row][cell.column]))
+    }
+  }
+
+  parts
+}
+
+test "a hinged beam's refusal names an unknown that can swing" {
+  parts = hinged_beam(151, 150, 5.0)
+  layout = each(Layout.all)
+  expect System.prepare(assembled<F64>(305, parts, layout), [0, 1]) fails :undetermined(302..=304)
+  expect System.prepare(assembled<F32>(305, parts, layout), [0, 1]) fails :undetermined(302..=304)
+}
