@@ -1,5 +1,6 @@
 // Which unknown a refusal names.
 import banded { Layout, Position, System }
+import random
 import ./samples { at, cells_of }
 import ./systems { assembled }
 
@@ -30,4 +31,16 @@ test "a hinged beam's refusal names an unknown that can swing" {
   layout = each(Layout.all)
   expect System.prepare(assembled<F64>(305, parts, layout), [0, 1]) fails :undetermined(302..=304)
   expect System.prepare(assembled<F32>(305, parts, layout), [0, 1]) fails :undetermined(302..=304)
+}
+
+test "however long a hinged beam is, a refusal names an unknown past the hinge" (seed: u16) {
+  var rng = random.new(Int(seed))
+  elements = 2 + rng.below(400)
+  hinge = elements - 1 - rng.below(min(elements - 1, 4))
+  parts = hinged_beam(elements, hinge, F64(1 + rng.below(30)))
+
+  // Rounding may hide that it's singular, and then there's no refusal.
+  _ = System.prepare(assembled<F32>(2 * elements + 3, parts), [0, 1]) catch problem {
+    expect problem is :undetermined(named) and named >= 2 * hinge + 2
+  }
 }

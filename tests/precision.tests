@@ -1,5 +1,6 @@
 // What choosing F32 costs.
-import banded { System, Table }
+import banded { Position, System, Table }
+import random
 import ./samples { at }
 import ./systems { assembled, is_within }
 
@@ -28,4 +29,30 @@ test "a long pipe of F32s has its ends' pressure all along it" {
 
 test "pressure rises evenly along a long pipe of F32s" {
   expect is_within(pressures(10_001, 0.0, 1.0), List.filled_by(10_001, i => F64(i) / 1e4), 1e-6)
+}
+
+// The bits of the answer once it's rounded to F32s, or else the refusal.
+fn outcome<T: Float + Ordered>(parts: [(Position, F64)], held: [Int], given: [F64]) -> Text {
+  system = System.prepare(assembled<T>(given.size, parts), held) catch e { return "{e}" }
+  answer = system.solve(given.map(item => T(item)), T.infinity())
+  "{answer.map(unknown => F32(F64(unknown)).bits())}"
+}
+
+test "F32s get the refusal that F64s would, or their answer rounded" (seed: u16) {
+  var rng = random.new(Int(seed)), parts = List<(Position, F64)>()
+  size = 1 + rng.below(40)
+  reach = 1 + rng.below(3)
+
+  // These numbers, and their sums, are the same in both kinds of float.
+  for row in 0..size {
+    for column in row - reach..=row + reach {
+      if rng.below(4) > 0 {
+        parts.push((at(row, column.floor_mod(size)), F64(rng.below(201) - 100) / 8.0))
+      }
+    }
+  }
+
+  held = List.filled_by(rng.below(3), _ => rng.below(size))
+  given = List.filled_by(size, _ => F64(F32(rng.float() - 0.5)))
+  expect outcome<F32>(parts, held, given) == outcome<F64>(parts, held, given)
 }
