@@ -128,6 +128,8 @@ A free row's *misfit* is the absolute difference between its load and its item i
 
 The method is elimination with row exchanges, so the table needn't be symmetric, and its main diagonal may hold zeros. A table whose numbers are all tiny or all huge is scaled first.
 
+Elimination is always done in F64s. So a table of F32s gets the unknowns that the same numbers would as F64s, rounded once at the end. The cutoff applies to those rounded unknowns, and misfits are worked out in the table's own floats.
+
 **Rounding can hide that a table is singular,** and the tolerance is the only rule for that. Preparing only refuses a table if an unknown has nothing but exact zeros left to determine it. `[49, 49], [1, 1]` is singular, but is prepared. The loads `[49, 2]` are then refused for their misfit, and `[49, 1]` get one of their many answers. So an answer doesn't show that a model is properly supported, and on a table that's nearly singular, a small misfit doesn't mean a small error. Rounding can also make such a table look singular.
 
 | `PrepareProblem` | When |
@@ -211,6 +213,7 @@ It isn't proved that you get an answer, or that a refusal is right. Some tables 
 - A product with any other arithmetic, such as `+` on Ints, and that its failure reaches you.
 - That widening within a layout keeps every cell that was stored, padding included.
 - That elimination rounds just as it would on the full table, on up to 24 rows, and that some sample beams, rings, and tables of tiny or huge numbers get their answers.
+- That F32s get the same refusal to prepare as F64s, or their answer rounded, on up to 40 rows, and that long pipes and chains of F32s get accurate answers.
 - That an answer, a refusal to solve and a system's slots are the same in every layout, on up to 7 rows.
 - That a solve is refused for its misfit just when the answer, with any zeros from its cutoff, misses a load by more than the tolerance, on up to 7 rows.
 - That `slots()` counts what's described above, that a limit of just that many is accepted, and that a ring's and a beam's slots grow with their rows. A script tries tables of a million rows. Memory was only measured by hand.

@@ -1,22 +1,23 @@
 // Gaussian elimination with row exchanges. It does a full table's arithmetic in the same order, but
 // skips the zeros, so its time and slots follow the cells that fill in and not the width of a band.
-// That keeps a ring as cheap as a chain.
+// That keeps a ring as cheap as a chain. It's always done in F64s, since rounding adds up along a
+// chain until F32s have no digits left.
 import ./lines { Cell, Lines }
 import ./position { Side, max_size }
 import ./problem { PrepareProblem }
 
 // Step k eliminates unknown k. Rows are never moved, so each step says which row was its pivot's.
-pub type Factors<T: Float + Ordered> {
-  pivots: List<Cell<T>>,
-  lower: Lines<T>,  // For each step, the multiple of its pivot's row that other rows lost.
-  upper: Lines<T>,  // For each step, what its column has in the rows of earlier steps, by step.
+pub type Factors {
+  pivots: List<Cell<F64>>,
+  lower: Lines<F64>,  // For each step, the multiple of its pivot's row that other rows lost.
+  upper: Lines<F64>,  // For each step, what its column has in the rows of earlier steps, by step.
 }
 
 // Eliminates a table a column at a time. A column isn't touched until its turn, and then catches up
 // on just the earlier steps that reach it. A held unknown's row has to be empty. Its column counts
 // as just a 1 in that row, which sets it apart from the free ones. It gives up as soon as it has
 // more slots than `room`.
-pub fn Factors.new(columns: Lines<T>, is_held: [Bool], room: Int) -> Factors<T>
+pub fn Factors.new(columns: Lines<F64>, is_held: [Bool], room: Int) -> Factors
     fails PrepareProblem {
   require room >= 2  // That's what it takes with no rows.
   require is_held.size == columns.size(), columns.size() <= max_size
@@ -27,8 +28,8 @@ pub fn Factors.new(columns: Lines<T>, is_held: [Bool], room: Int) -> Factors<T>
   }
 
   size = Side(columns.size())
-  var factors = Factors<T> { pivots: [], lower: Lines(), upper: Lines() }
-  var column = Column<T>(size), above = List<Cell<T>>(), below = List<Cell<T>>()
+  var factors = Factors { pivots: [], lower: Lines(), upper: Lines() }
+  var column = Column(size), above = List<Cell<F64>>(), below = List<Cell<F64>>()
   for step in 0..size {
     invariant factors.size() == step and column.steps.size == size
     invariant factors.is_within(size)
@@ -39,7 +40,7 @@ pub fn Factors.new(columns: Lines<T>, is_held: [Bool], room: Int) -> Factors<T>
     above.clear()
     below.clear()
     if is_held[step] {
-      column.add(step, step, T(1))
+      column.add(step, step, 1.0)
     } else {
       for cell in columns.line(step) { column.add(step, cell.index, cell.value) }
     }
@@ -49,7 +50,7 @@ pub fn Factors.new(columns: Lines<T>, is_held: [Bool], room: Int) -> Factors<T>
       invariant every kept in below { kept.index < size }
       decreases column.rows_left(step)
 
-      if cell.value == T(0) { continue }
+      if cell.value == 0.0 { continue }
       if column.steps[cell.index] is some(earlier) {
         above.push(Cell { index: earlier, value: cell.value })
         for lost in factors.lower.line(earlier) {
@@ -90,10 +91,10 @@ pub spec fn Factors.is_within(self, size: Int) -> Bool {
 pub fn Factors.slots(self) -> Int { 2 * @pivots.size + @lower.slots() + @upper.slots() }
 
 // Returns the unknowns for which the table gives these loads, apart from rounding.
-pub fn Factors.solve(self, take loads: List<T>) -> List<T> {
+pub fn Factors.solve(self, take loads: List<F64>) -> List<F64> {
   claim result.size == @size()
 
-  var unknowns = List<T>()
+  var unknowns = List<F64>()
   for step, pivot in @pivots {
     load = loads[pivot.index]
     for cell in @lower.line(step) { loads[cell.index] -= cell.value * load }
@@ -105,7 +106,7 @@ pub fn Factors.solve(self, take loads: List<T>) -> List<T> {
 }
 
 // Turns the load that's left in each step's row into that step's unknown.
-fn Factors.substitute_back(self, edit items: [T]) {
+fn Factors.substitute_back(self, edit items: [F64]) {
   for step, pivot in reverse @pivots {
     unknown = items[step] / pivot.value
     for cell in @upper.line(step) { items[cell.index] -= cell.value * unknown }
@@ -117,8 +118,8 @@ fn Factors.substitute_back(self, edit items: [T]) {
 // Its own unknown isn't a safe choice, since rounding may have given its row to an earlier column
 // that should have had none. So this finds how the earlier unknowns would move to make up for it,
 // and takes the one that moves most, weighed by its pivot so that its units don't matter.
-fn Factors.loosest(self, above: [Cell<T>]) -> Int {
-  var moves = List.filled(@pivots.size, T(0)), loosest = @pivots.size, most = T(0)
+fn Factors.loosest(self, above: [Cell<F64>]) -> Int {
+  var moves = List.filled(@pivots.size, 0.0), loosest = @pivots.size, most = 0.0
   for cell in above {
     moves[cell.index] = cell.value
     most = max(most, cell.value.abs())
@@ -138,10 +139,10 @@ fn Factors.loosest(self, above: [Cell<T>]) -> Int {
 
 // The column that's being eliminated. Its cells come out in the order of the steps that their rows
 // were pivots of, so each is final when it's taken. The other rows follow, from top to bottom.
-type Column<T: Float + Ordered> {
+type Column {
   steps: List<Side?>,     // For each row, the step that it was the pivot of.
   reached_in: List<Int>,  // For each row, the last step whose column had a cell there.
-  values: List<T>,        // For each row, what that cell holds.
+  values: List<F64>,      // For each row, what that cell holds.
   queue: Heap<Turn>,
 }
   claim @reached_in.size == @steps.size and @values.size == @steps.size
@@ -151,16 +152,16 @@ type Turn { rank: Int, row: Side }
 
 fn is_sooner(a: Turn, b: Turn) -> Bool { a.rank < b.rank }
 
-fn Column.new(size: Side) -> Column<T> {
+fn Column.new(size: Side) -> Column {
   Column {
     steps: List.filled(size, none),
     reached_in: List.filled(size, -1),
-    values: List.filled(size, T(0)),
+    values: List.filled(size, 0.0),
     queue: Heap(),
   }
 }
 
-fn Column.add(edit self, step: Int, row: Side, amount: T) {
+fn Column.add(edit self, step: Int, row: Side, amount: F64) {
   require row < @steps.size
   claim @steps == old @steps and @rows_left(step) == (old self).rows_left(step)
 
@@ -173,7 +174,7 @@ fn Column.add(edit self, step: Int, row: Side, amount: T) {
   }
 }
 
-fn Column.take_next(edit self) -> Cell<T>? {
+fn Column.take_next(edit self) -> Cell<F64>? {
   row = (try @queue.pop(is_sooner)).row
   Cell { index: row, value: @values[row] }
 }

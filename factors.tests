@@ -1,6 +1,6 @@
 import random
 
-fn factors_of(rows: [List<F64>]) -> Factors<F64> {
+fn factors_of(rows: [List<F64>]) -> Factors {
   var columns = Lines<F64>()
   for column in 0..rows.size {
     cells = List.filled_by(rows.size, row => Cell { index: Side(row), value: rows[row][column] })

@@ -36,9 +36,9 @@ pub fn Lines.push(edit self, line: [Cell<T>]) {
   @starts.push(@cells.size)
 }
 
-// Returns the columns of these rows, times `scale`. It counts each column's cells first, so that
-// they can go straight to their places.
-pub fn Lines.transposed(self, scale: T) -> Lines<T> {
+// Returns the columns of these rows, as F64s times `scale`. It counts each column's cells first, so
+// that they can go straight to their places.
+pub fn Lines.transposed(self, scale: F64) -> Lines<F64> {
   claim result.size() == @size() and result.is_within(@size())
 
   var counts = List.filled(@size(), Size(0))
@@ -57,7 +57,7 @@ pub fn Lines.transposed(self, scale: T) -> Lines<T> {
     starts.push(starts[column] + count)
   }
 
-  var cells = List.filled(starts[@size()], Cell { index: 0, value: T(0) })
+  var cells = List.filled(starts[@size()], Cell { index: 0, value: 0.0 })
   for row in 0..@size() {
     invariant every column, count in counts {
       count == count_in(@cells[@starts[row]..], column) and count <= starts[column + 1]
@@ -71,7 +71,7 @@ pub fn Lines.transposed(self, scale: T) -> Lines<T> {
       cell = @cells[at]
       cells[starts[cell.index + 1] - counts[cell.index]] = Cell {
         index: row,
-        value: cell.value * scale,
+        value: F64(cell.value) * scale,
       }
 
       counts[cell.index] -= 1

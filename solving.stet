@@ -10,8 +10,8 @@ import ./storage { Table }
 pub type System<T: Float + Ordered> {
   is_held: List<Bool>,
   rows: Lines<T>,  // The table's free rows, to check each answer against. A held row is empty.
-  scale: T,        // The factors are those of the table times this.
-  factors: Factors<T>,
+  scale: F64,      // The factors are those of the table times this.
+  factors: Factors,
 }
   claim @rows.size() == @is_held.size and @rows.is_within(@is_held.size)
   claim @factors.size() == @is_held.size and @factors.is_within(@is_held.size)
@@ -96,14 +96,14 @@ fn add_row<T: Float + Ordered>(edit cells: List<Cell<T>>, table: Table<T>, row: 
   }
 }
 
-// Returns a power of two that moves a table away from the ends of the floats' range, where a pivot
+// Returns a power of two that moves a table away from the ends of F64's range, where a pivot
 // could underflow or overflow. That rounds nothing. A table whose numbers aren't all tiny or all
 // huge is left alone, since those at its other end could be lost.
-fn scale_for<T: Float + Ordered>(cells: [Cell<T>]) -> T {
-  shrink = T.epsilon() * T.epsilon()
-  if cells.all(cell => cell.value.abs() < T.smallest_normal().sqrt()) { return T(1) / shrink }
-  if cells.all(cell => cell.value.abs() > T.max_value().sqrt()) { return shrink }
-  T(1)
+fn scale_for<T: Float + Ordered>(cells: [Cell<T>]) -> F64 {
+  shrink = F64.epsilon() * F64.epsilon()
+  if cells.all(cell => F64(cell.value).abs() < F64.smallest_normal().sqrt()) { return 1.0 / shrink }
+  if cells.all(cell => F64(cell.value).abs() > F64.max_value().sqrt()) { return shrink }
+  1.0
 }
 
 // Returns every unknown. `given` has an item for each row: its load if its unknown is free, or else
@@ -114,9 +114,7 @@ pub fn System.solve(self, given: [T], tolerance: T, cutoff: T = T(0)) -> List<T>
   claim never panics
   claim terminates
   claim if succeeds { @is_answer(result, given, tolerance) }
-  claim if succeeds {
-    @is_cut_off(result, @factors.solve(@free_loads(given)), cutoff)
-  }
+  claim if succeeds { @is_cut_off(result, @unknowns_for(given), cutoff) }
 
   claim if succeeds { T(0) <= cutoff <= T.max_value() }
 
@@ -125,7 +123,7 @@ pub fn System.solve(self, given: [T], tolerance: T, cutoff: T = T(0)) -> List<T>
   if tolerance.is_nan() or tolerance < T(0) { fail :bad_tolerance }
   if not cutoff.is_finite() or cutoff < T(0) { fail :bad_cutoff }
 
-  var answer = @factors.solve(@free_loads(given))
+  var answer = @unknowns_for(given)
   for row, is_held in @is_held {
     if is_held {
       answer[row] = given[row]
@@ -139,12 +137,17 @@ pub fn System.solve(self, given: [T], tolerance: T, cutoff: T = T(0)) -> List<T>
   answer
 }
 
+// Returns what elimination finds. Nothing is rounded to the table's floats until the end.
+fn System.unknowns_for(self, given: [T]) -> List<T> {
+  @factors.solve(@free_loads(given)).map(unknown => T(unknown))
+}
+
 // Returns what's left of each load for the free unknowns to balance, at the factors' scale.
-fn System.free_loads(self, given: [T]) -> List<T> {
+fn System.free_loads(self, given: [T]) -> List<F64> {
   List.filled_by(given.size, row => {
-    var load = given[row] * @scale
+    var load = F64(given[row]) * @scale
     for cell in @rows.line(row) {
-      if @is_held[cell.index] { load -= cell.value * @scale * given[cell.index] }
+      if @is_held[cell.index] { load -= F64(cell.value) * @scale * F64(given[cell.index]) }
     }
 
     load
