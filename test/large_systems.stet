@@ -49,8 +49,25 @@ fn solve_f32_chain() {
   ensure(answer.all(unknown => (unknown - 1.0).abs() <= 1e-5), "the F32 chain's unknowns are all 1")
 }
 
+// Heat is carried round this ring, so its table isn't symmetric.
+fn solve_carried_ring(left: F64, right: F64) {
+  var ring = table_of(row => [(row - 1).floor_mod(size), (row + 1) % size])
+  for row in 0..size {
+    ring.set(row, (row - 1).floor_mod(size), left)
+    ring.set(row, row, 2.0)
+    ring.set(row, (row + 1) % size, right)
+  }
+
+  system = System.prepare(ring, [], 50_000_000)
+  ensure(are_ones(system.solve(List.filled(size, 1.0), 1e-9)), "the heat is 1 all the way round")
+  ensure(not is_over(ring, system.slots()), "a limit of just its slots is accepted")
+  ensure(is_over(ring, system.slots() - 1), "a limit of one less than its slots is refused")
+}
+
 fn main() {
   solve_f32_chain()
+  solve_carried_ring(2.0, -3.0)
+  solve_carried_ring(-3.0, 2.0)
 
   grid = table_of(row => {
     beside = [row - 1, row + 1].filter(column => column.floor_div(1000) == row / 1000)

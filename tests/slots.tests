@@ -15,7 +15,7 @@ test "a ring's slots grow with its rows, however they're exchanged" {
   size = each(100, 10_000)
   (left, middle, right) =
     each((-1.0, 2.001, -1.0), (1.0, 0.3, 1.0), (1.0, 1e-9, -1.0), (3.0, 1.0, 0.5))
-  table = ring_of(size, left, middle, right)
+  table = ring_of<F64>(size, left, middle, right)
   system = System.prepare(table, limit: 24 * size)
   expect system.solve(table.multiply(List.filled_by(size, i => F64(i % 7))), 1e-6) succeeds
 }

@@ -58,14 +58,12 @@ pub fn refusal(
 }
 
 // Each row has `middle` on the main diagonal, and `left` and `right` beside it, which wrap around.
-pub fn ring_of(size: Int, left: F64, middle: F64, right: F64) -> Table<F64> {
-  positions = List.filled_by(3 * size, n => at(n / 3, (n / 3 + n % 3 - 1).floor_mod(size)))
-  var table = Table(Pattern(size, positions), 0.0)
-  for n, cell in positions {
-    table.set(cell.row, cell.column, [left, middle, right][n % 3])
-  }
+pub fn ring_of<T: Float + Ordered>(size: Int, left: F64, middle: F64, right: F64) -> Table<T> {
+  parts = List.filled_by(3 * size, n => {
+    (at(n / 3, (n / 3 + n % 3 - 1).floor_mod(size)), [left, middle, right][n % 3])
+  })
 
-  table
+  assembled(size, parts)
 }
 
 // Adds each value into its cell. A cell may be given more than once.
