@@ -1,6 +1,9 @@
 // Rings that are far from singular. test/large_systems.stet has those of a million rows.
-import banded { Layout, System }
-import ./systems { is_within, ring_of }
+import banded { Layout, Position, System }
+import math { tau }
+import random
+import ./samples { at }
+import ./systems { assembled, is_within, ring_of }
 
 test "heat is carried round a ring, whichever way it's numbered" {
   (left, right) = each((2.0, -3.0), (-3.0, 2.0))
@@ -22,4 +25,62 @@ test "one load on a ring spreads to both sides" {
   answer = system.solve(List.filled_by(200, row => if row == 0 { 1.0 } else { 0.0 }), 1e-9)
   expected = [0.1889822365, -0.1036725878, 0.1555088817]
   expect is_within([answer[0], answer[1], answer[199]], expected, 1e-9)
+}
+
+// Whether every ring that has these entries in each row has eigenvalues within a factor of
+// about 20.
+fn is_far_from_singular(entries: [F64]) -> Bool {
+  sizes = List.filled_by(128, k => {
+    var real = 0.0, imaginary = 0.0
+    for i, entry in entries {
+      real += entry * (tau * F64(i * k) / 128.0).cos()
+      imaginary += entry * (tau * F64(i * k) / 128.0).sin()
+    }
+
+    real.hypot(imaginary)
+  })
+
+  20.0 * (sizes.min() else never) > (sizes.max() else never)
+}
+
+// Adds a ring of these unknowns that's far from singular, with two to seven entries in each row.
+fn add_ring(edit parts: List<(Position, F64)>, unknowns: [Int], edit rng: random.Rng) {
+  var entries: List<F64> = [0.0]
+  while not is_far_from_singular(entries) {
+    entries = List.filled_by(2 + rng.below(6), _ => F64(rng.below(25) - 12))
+  }
+
+  for place, row in unknowns {
+    weight = 1.0 + rng.float()
+    for i, entry in entries {
+      column = unknowns[(place + i - entries.size / 2).floor_mod(unknowns.size)]
+      parts.push((at(row, column), weight * entry))
+    }
+  }
+}
+
+type Numbering = forward | backward | shuffled
+
+test "rings that are far from singular are solved, however they're numbered" (seed: u16) {
+  var rng = random.new(Int(seed)), parts = List<(Position, F64)>()
+  size = 1 + rng.below(each(40, 500))
+  var unknowns = List.filled_by(size, i => i)
+  match each(Numbering.all) {
+    :forward => {}
+    :backward => unknowns.reverse()
+    :shuffled => rng.shuffle(edit unknowns)
+  }
+
+  // Half of the tables have two rings. Every row also touches one more unknown, which is held.
+  split = rng.below(2) * rng.below(size)
+  add_ring(edit parts, unknowns[..split], edit rng)
+  add_ring(edit parts, unknowns[split..], edit rng)
+  for row in 0..size { parts.push((at(row, size), 1.0)) }
+
+  table = assembled<F64>(size + 1, parts)
+  expected = List.filled_by(size + 1, _ => rng.float() - 0.5)
+  var given = table.multiply(expected)
+  given[size] = expected[size]
+  system = System.prepare(table, [size], limit: 70 * (size + 1))
+  expect is_within(system.solve(given, 1e-11), expected, 1e-11)
 }
