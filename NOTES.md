@@ -16,7 +16,8 @@ None.
 10. Preparing and solving never change the table, and no solve, refused or not, affects a later one.
 11. Without a cutoff, or with a cutoff of 0, no unknown is cut off: I get exactly the answer or the refusal that elimination and rule 8 give.
 12. In any answer that I get, an unknown that's at least as large as my cutoff is exactly what it would be without one.
-13. Choosing 32-bit floats costs me little more accuracy than rounding my numbers and my answer to them does.
+13. A chain or a ring that's far from singular gets its answer, at any size and whichever way round it's numbered, so long as my tolerance allows for rounding and my limit for its slots.
+14. Choosing 32-bit floats costs me little more accuracy than rounding my numbers and my answer to them does.
 
 ## Other rules
 The owner has settled these seven, and README.md gives their limits.

@@ -128,6 +128,8 @@ A free row's *misfit* is the absolute difference between its load and its item i
 
 The method is elimination with row exchanges, so the table needn't be symmetric, and its main diagonal may hold zeros. A table whose numbers are all tiny or all huge is scaled first.
 
+A ring is eliminated round both sides at once, which keeps its numbers from growing, so it doesn't matter how it's numbered. That's done by renumbering the unknowns inside the system, whenever a search from neighbor to neighbor brings each row's free unknowns within a span of 64, and shortens the longest span by 4 or more. Other tables are taken as you numbered them. So a ring that shares its table with a full free row or column, or with a wide grid, can still be refused though it's sound.
+
 Elimination is always done in F64s. So a table of F32s gets the unknowns that the same numbers would as F64s, rounded once at the end. The cutoff applies to those rounded unknowns, and misfits are worked out in the table's own floats.
 
 **Rounding can hide that a table is singular,** and the tolerance is the only rule for that. Preparing only refuses a table if an unknown has nothing but exact zeros left to determine it. `[49, 49], [1, 1]` is singular, but is prepared. The loads `[49, 2]` are then refused for their misfit, and `[49, 1]` get one of their many answers. So an answer doesn't show that a model is properly supported, and on a table that's nearly singular, a small misfit doesn't mean a small error. Rounding can also make such a table look singular.
@@ -149,7 +151,7 @@ Elimination is always done in F64s. So a table of F32s gets the unknowns that th
 | `:not_finite` | The answer or a misfit is infinite or NaN. |
 | `:misfit(Misfit { row, amount })` | A misfit exceeds the tolerance. This is the largest, and the first of equals. |
 
-A system of n rows takes 6n + 4 slots, and two more for each number that it keeps: the free rows' entries that aren't zero, and the cells that elimination leaves on either side of its pivots. A ring takes up to about 24n. Unknowns aren't renumbered, so a grid takes about 4n times its width, and scattered entries or a full row can take n². Running out of memory stops the program, so give a limit if you aren't sure. Accepted or refused, preparing takes at most about twice the limit in memory, at 8 bytes for a slot.
+A system of n rows takes 6n + 4 slots, and two more for each number that it keeps: the free rows' entries that aren't zero, and the cells that elimination leaves on either side of its pivots. One that's renumbered takes n more. A ring takes up to about 24n. A wide grid isn't renumbered, so it takes about 4n times its width, and scattered entries or a full row can take n². Running out of memory stops the program, so give a limit if you aren't sure. Accepted or refused, preparing takes at most about twice the limit in memory, at 8 bytes for a slot.
 
 ### Tiny unknowns
 Rounding leaves dust in an answer, such as a slope of 1.4e-15 where a beam is level. Give a *cutoff*, and each free unknown whose absolute value is less than that comes back as exactly 0, with no minus sign. The others are just what they'd be without it.
@@ -212,7 +214,8 @@ It isn't proved that you get an answer, or that a refusal is right. Some tables 
 - That such a product is the same in every layout, and that unless a sum overflows, a row of n terms is within n epsilons of a full table's, relative to the total size of its terms. Both are tested on up to 7 rows.
 - A product with any other arithmetic, such as `+` on Ints, and that its failure reaches you.
 - That widening within a layout keeps every cell that was stored, padding included.
-- That elimination rounds just as it would on the full table, on up to 24 rows, and that some sample beams, rings, and tables of tiny or huge numbers get their answers.
+- That elimination rounds just as it would on the full table, given the same order, on up to 24 rows, and that some sample beams and tables of tiny or huge numbers get their answers.
+- That chains and rings which are far from singular get their answers, numbered forward, backward or at random, on up to 500 rows. A few rings are tried on a million.
 - That F32s get the same refusal to prepare as F64s, or their answer rounded, on up to 40 rows, and that long pipes and chains of F32s get accurate answers.
 - That an answer, a refusal to solve and a system's slots are the same in every layout, on up to 7 rows.
 - That a solve is refused for its misfit just when the answer, with any zeros from its cutoff, misses a load by more than the tolerance, on up to 7 rows.

@@ -3,11 +3,13 @@
 // That keeps a ring as cheap as a chain. It's always done in F64s, since rounding adds up along a
 // chain until F32s have no digits left.
 import ./lines { Cell, Lines }
+import ./order { Order }
 import ./position { Side, max_size }
 import ./problem { PrepareProblem }
 
-// Step k eliminates unknown k. Rows are never moved, so each step says which row was its pivot's.
+// Each step eliminates one unknown. Rows are never moved, so it says which row was its pivot's.
 pub type Factors {
+  order: Order,
   pivots: List<Cell<F64>>,
   lower: Lines<F64>,  // For each step, the multiple of its pivot's row that other rows lost.
   upper: Lines<F64>,  // For each step, what its column has in the rows of earlier steps, by step.
@@ -17,18 +19,18 @@ pub type Factors {
 // on just the earlier steps that reach it. A held unknown's row has to be empty. Its column counts
 // as just a 1 in that row, which sets it apart from the free ones. It gives up as soon as it has
 // more slots than `room`.
-pub fn Factors.new(columns: Lines<F64>, is_held: [Bool], room: Int) -> Factors
+pub fn Factors.new(columns: Lines<F64>, is_held: [Bool], take order: Order, room: Int) -> Factors
     fails PrepareProblem {
   require room >= 2  // That's what it takes with no rows.
   require is_held.size == columns.size(), columns.size() <= max_size
-  proved require columns.is_within(is_held.size)
+  proved require columns.is_within(is_held.size) and order.is_for(is_held.size)
   claim if succeeds { result.slots() <= room }
   claim if succeeds {
     result.size() == is_held.size and result.is_within(is_held.size)
   }
 
   size = Side(columns.size())
-  var factors = Factors { pivots: [], lower: Lines(), upper: Lines() }
+  var factors = Factors { order, pivots: [], lower: Lines(), upper: Lines() }
   var column = Column(size), above = List<Cell<F64>>(), below = List<Cell<F64>>()
   for step in 0..size {
     invariant factors.size() == step and column.steps.size == size
@@ -39,10 +41,11 @@ pub fn Factors.new(columns: Lines<F64>, is_held: [Bool], room: Int) -> Factors
 
     above.clear()
     below.clear()
-    if is_held[step] {
-      column.add(step, step, 1.0)
+    unknown = factors.order.unknown_of(step)
+    if is_held[unknown] {
+      column.add(step, unknown, 1.0)
     } else {
-      for cell in columns.line(step) { column.add(step, cell.index, cell.value) }
+      for cell in columns.line(unknown) { column.add(step, cell.index, cell.value) }
     }
 
     while column.take_next() is some(cell) {
@@ -81,14 +84,17 @@ pub spec fn Factors.size(self) -> Int { @pivots.size }
 // Each step has its lines, and they only name rows of a table of this size, and steps that are
 // done.
 pub spec fn Factors.is_within(self, size: Int) -> Bool {
-  @lower.size() == @size()
+  @order.is_for(size)
+    and @lower.size() == @size()
     and @upper.size() == @size()
     and @lower.is_within(size)
     and @upper.is_within(@size())
     and every pivot in @pivots { pivot.index < size }
 }
 
-pub fn Factors.slots(self) -> Int { 2 * @pivots.size + @lower.slots() + @upper.slots() }
+pub fn Factors.slots(self) -> Int {
+  @order.slots() + 2 * @pivots.size + @lower.slots() + @upper.slots()
+}
 
 // Returns the unknowns for which the table gives these loads, apart from rounding.
 pub fn Factors.solve(self, take loads: List<F64>) -> List<F64> {
@@ -102,7 +108,7 @@ pub fn Factors.solve(self, take loads: List<F64>) -> List<F64> {
   }
 
   @substitute_back(edit unknowns)
-  unknowns
+  @order.by_unknown(unknowns)
 }
 
 // Turns the load that's left in each step's row into that step's unknown.
@@ -134,7 +140,7 @@ fn Factors.loosest(self, above: [Cell<F64>]) -> Int {
     }
   }
 
-  loosest
+  @order.unknown_of(loosest)
 }
 
 // The column that's being eliminated. Its cells come out in the order of the steps that their rows

@@ -3,6 +3,7 @@ part proofs/solving
 
 import ./factors { Factors }
 import ./lines { Cell, Lines }
+import ./order { Order }
 import ./position { Position }
 import ./problem { Misfit, PrepareProblem, SolveProblem }
 import ./storage { Table }
@@ -51,7 +52,9 @@ pub fn System.prepare(table: Table<T>, held: [Int] = [], limit: Int = Int.max_va
   for unknown in held { is_held[unknown] = true }
   rows = free_rows(table, is_held, (limit - least) / 2)
   scale = scale_for(rows.cells)
-  factors = Factors(rows.transposed(scale), is_held, limit - size - rows.slots() - 1)
+  columns = rows.transposed(scale)
+  order = Order(rows, columns, is_held)
+  factors = Factors(columns, is_held, order, limit - size - rows.slots() - 1)
   System { is_held, rows, scale, factors }
 }
 

@@ -2,7 +2,7 @@
 import banded { Layout, Position, System }
 import random
 import ./samples { at, cells_of }
-import ./systems { assembled }
+import ./systems { assembled, ring_of }
 
 // A beam of 2 * elements + 3 unknowns. Element `hinge` starts with a slope of its own, which is
 // unknown 2 * hinge + 2. If the beam's left end is clamped, just that and those after it can swing.
@@ -43,4 +43,11 @@ test "however long a hinged beam is, a refusal names an unknown past the hinge" 
   _ = System.prepare(assembled<F32>(2 * elements + 3, parts), [0, 1]) catch problem {
     expect problem is :undetermined(named) and named >= 2 * hinge + 2
   }
+}
+
+test "a refusal names an unknown by the caller's numbering, even in a ring" {
+  loose = each(0, 1, 37, 99)
+  var ring = ring_of<F64>(100, -1.0, 4.0, -1.0)
+  for row in loose - 1..=loose + 1 { ring.set(row.floor_mod(100), loose, 0.0) }
+  expect System.prepare(ring) fails :undetermined(loose)
 }

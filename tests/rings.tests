@@ -59,9 +59,22 @@ fn add_ring(edit parts: List<(Position, F64)>, unknowns: [Int], edit rng: random
   }
 }
 
+// A chain that's far from singular, since its main diagonal outweighs the rest or its neighbors
+// pull opposite ways.
+fn add_chain(edit parts: List<(Position, F64)>, unknowns: [Int], edit rng: random.Rng) {
+  is_carried = rng.below(2) == 0
+  for place, unknown in unknowns {
+    parts.push((at(unknown, unknown), if is_carried { 1.0 } else { 21.0 }))
+    if place == 0 { continue }
+    pull = F64(rng.below(21) - 10)
+    parts.push((at(unknown, unknowns[place - 1]), pull))
+    parts.push((at(unknowns[place - 1], unknown), if is_carried { -pull } else { pull }))
+  }
+}
+
 type Numbering = forward | backward | shuffled
 
-test "rings that are far from singular are solved, however they're numbered" (seed: u16) {
+test "sound rings and chains are solved, however they're numbered" (seed: u16) {
   var rng = random.new(Int(seed)), parts = List<(Position, F64)>()
   size = 1 + rng.below(each(40, 500))
   var unknowns = List.filled_by(size, i => i)
@@ -71,10 +84,16 @@ test "rings that are far from singular are solved, however they're numbered" (se
     :shuffled => rng.shuffle(edit unknowns)
   }
 
-  // Half of the tables have two rings. Every row also touches one more unknown, which is held.
+  // Half of the tables have two parts. Every row also touches one more unknown, which is held.
   split = rng.below(2) * rng.below(size)
-  add_ring(edit parts, unknowns[..split], edit rng)
-  add_ring(edit parts, unknowns[split..], edit rng)
+  for piece in [unknowns[..split], unknowns[split..]] {
+    if rng.below(4) == 0 {
+      add_chain(edit parts, piece, edit rng)
+    } else {
+      add_ring(edit parts, piece, edit rng)
+    }
+  }
+
   for row in 0..size { parts.push((at(row, size), 1.0)) }
 
   table = assembled<F64>(size + 1, parts)

@@ -1,6 +1,7 @@
 // What a prepared system takes. test/large_systems.stet has the tables of a million rows.
 import banded { Layout, Pattern, System, Table }
-import ./systems { beam, ring_of, springs, table_of }
+import ./samples { at }
+import ./systems { assembled, beam, ring_of, springs, table_of }
 
 test "slots count six for each row, four more, and two for each cell that's kept" {
   layout = each(Layout.all)
@@ -9,6 +10,12 @@ test "slots count six for each row, four more, and two for each cell that's kept
 
   // The table has seven entries, and its factors have four cells besides their pivots.
   expect System.prepare(springs(layout)).slots() == 6 * 3 + 4 + 2 * (7 + 4)
+}
+
+test "a table that's renumbered takes one more slot for each row" {
+  // Besides its main diagonal, this has just a far corner, which its factors keep as one cell.
+  parts = List.filled_by(100, row => (at(row, row), 2.0)) + [(at(0, 99), 1.0)]
+  expect System.prepare(assembled<F64>(100, parts)).slots() == 7 * 100 + 4 + 2 * (101 + 1)
 }
 
 test "a ring's slots grow with its rows, however they're exchanged" {

@@ -1,0 +1,86 @@
+// The order in which unknowns are eliminated.
+//
+// Row exchanges only keep numbers from growing if each row's unknowns come close together. In a
+// ring that's taken as it's numbered, the first row waits for the last unknown, and what it passes
+// on can grow at every step. Going round both sides at once makes the ring a narrow band.
+import ./lines { Cell, Lines }
+import ./position { Side, max_size }
+
+// Each step's unknown. The list is empty if they're taken as they're numbered.
+pub type Order { unknowns: List<Side> }
+
+// Any order this narrow takes few slots. A wider one could take far more than the caller's own.
+const max_span = 64
+
+// Saving fewer steps than this does too little to be worth a slot for each unknown.
+const min_gain = 4
+
+pub fn Order.as_numbered() -> Order { Order { unknowns: [] } }
+
+// A row's span is the number of steps from its first free unknown to its last. This renumbers if a
+// search from neighbor to neighbor makes the longest span short, and shorter than it was. That's
+// the reverse Cuthill-McKee order, without its sorting.
+pub fn Order.new<T: Float + Ordered>(
+  rows: Lines<T>,
+  columns: Lines<F64>,
+  is_held: [Bool],
+) -> Order {
+  require rows.size() == is_held.size, columns.size() == is_held.size, is_held.size <= max_size
+  proved require rows.is_within(is_held.size) and columns.is_within(is_held.size)
+  claim result.is_for(is_held.size)
+
+  var longest = 0
+  for row in 0..rows.size() { longest = max(longest, span_of(rows.line(row), is_held)) }
+  allowed = min(longest - min_gain, max_span)
+
+  var unknowns = List<Side>(), is_listed = List.filled(is_held.size, false), done = 0
+  for start in 0..is_held.size {
+    if is_listed[start] { continue }
+    is_listed[start] = true
+    unknowns.push(start)
+    while done < unknowns.size {
+      decreases is_held.size - done
+
+      if not is_held[unknowns[done]] {
+        for shared_row in columns.line(unknowns[done]) {
+          for cell in rows.line(shared_row.index) {
+            if is_held[cell.index] or is_listed[cell.index] { continue }
+            is_listed[cell.index] = true
+            unknowns.push(cell.index)
+          }
+        }
+      }
+
+      // A row that this unknown was the first of has all of its others in the rest of the list.
+      if unknowns.size - done > allowed { return Order.as_numbered() }
+      done += 1
+    }
+  }
+
+  unknowns.reverse()
+  Order { unknowns }
+}
+
+fn span_of<T: Float + Ordered>(row: [Cell<T>], is_held: [Bool]) -> Int {
+  first = row.first_where(cell => not is_held[cell.index]) else return 0
+  last = row.last_where(cell => not is_held[cell.index]) else return 0
+  last.index - first.index + 1
+}
+
+pub spec fn Order.is_for(self, size: Int) -> Bool {
+  (@unknowns.size == 0 or @unknowns.size == size) and every unknown in @unknowns { unknown < size }
+}
+
+pub fn Order.slots(self) -> Int { @unknowns.size }
+
+pub fn Order.unknown_of(self, step: Int) -> Int {
+  if @unknowns.is_empty() { step } else { @unknowns[step] }
+}
+
+// Given an item for each step, returns the item of each unknown.
+pub fn Order.by_unknown(self, take items: List<F64>) -> List<F64> {
+  if @unknowns.is_empty() { return items }
+  var moved = List.filled(items.size, 0.0)
+  for step, unknown in @unknowns { moved[unknown] = items[step] }
+  moved
+}
