@@ -130,7 +130,7 @@ The method is elimination with row exchanges, so the table needn't be symmetric,
 
 A ring is eliminated round both sides at once, which keeps its numbers from growing, so it doesn't matter how it's numbered. That's done by renumbering the unknowns inside the system, whenever a search from neighbor to neighbor brings each row's free unknowns within a span of 64, and shortens the longest span by 4 or more. Other tables are taken as you numbered them. So a ring that shares its table with a full free row or column, or with a wide grid, can still be refused though it's sound.
 
-Elimination is always done in F64s. So a table of F32s gets the unknowns that the same numbers would as F64s, rounded once at the end. The cutoff applies to those rounded unknowns, and misfits are worked out in the table's own floats.
+Elimination is always done in F64s. So a table of F32s gets the unknowns that the same numbers would as F64s, rounded once at the end. To save slots, it only drops cells that fill in at under about 1e-45 of its smallest entry. The cutoff applies to those rounded unknowns, and misfits are worked out in the table's own floats.
 
 **Rounding can hide that a table is singular,** and the tolerance is the only rule for that. Preparing only refuses a table if an unknown has nothing but exact zeros left to determine it. `[49, 49], [1, 1]` is singular, but is prepared. The loads `[49, 2]` are then refused for their misfit, and `[49, 1]` get one of their many answers. So an answer doesn't show that a model is properly supported, and on a table that's nearly singular, a small misfit doesn't mean a small error. Rounding can also make such a table look singular.
 

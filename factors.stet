@@ -18,9 +18,14 @@ pub type Factors {
 // Eliminates a table a column at a time. A column isn't touched until its turn, and then catches up
 // on just the earlier steps that reach it. A held unknown's row has to be empty. Its column counts
 // as just a 1 in that row, which sets it apart from the free ones. It gives up as soon as it has
-// more slots than `room`.
-pub fn Factors.new(columns: Lines<F64>, is_held: [Bool], take order: Order, room: Int) -> Factors
-    fails PrepareProblem {
+// more slots than `room`. A cell whose size is under `negligible` counts as zero.
+pub fn Factors.new(
+  columns: Lines<F64>,
+  is_held: [Bool],
+  take order: Order,
+  room: Int,
+  negligible: F64 = 0.0,
+) -> Factors fails PrepareProblem {
   require room >= 2  // That's what it takes with no rows.
   require is_held.size == columns.size(), columns.size() <= max_size
   proved require columns.is_within(is_held.size) and order.is_for(is_held.size)
@@ -53,7 +58,7 @@ pub fn Factors.new(columns: Lines<F64>, is_held: [Bool], take order: Order, room
       invariant every kept in below { kept.index < size }
       decreases column.rows_left(step)
 
-      if cell.value == 0.0 { continue }
+      if cell.value == 0.0 or cell.value.abs() < negligible { continue }
       if column.steps[cell.index] is some(earlier) {
         above.push(Cell { index: earlier, value: cell.value })
         for lost in factors.lower.line(earlier) {

@@ -54,7 +54,8 @@ pub fn System.prepare(table: Table<T>, held: [Int] = [], limit: Int = Int.max_va
   scale = scale_for(rows.cells)
   columns = rows.transposed(scale)
   order = Order(rows, columns, is_held)
-  factors = Factors(columns, is_held, order, limit - size - rows.slots() - 1)
+  room = limit - size - rows.slots() - 1
+  factors = Factors(columns, is_held, order, room, negligible_for(rows.cells) * scale)
   System { is_held, rows, scale, factors }
 }
 
@@ -107,6 +108,14 @@ fn scale_for<T: Float + Ordered>(cells: [Cell<T>]) -> F64 {
   if cells.all(cell => F64(cell.value).abs() < F64.smallest_normal().sqrt()) { return 1.0 / shrink }
   if cells.all(cell => F64(cell.value).abs() > F64.max_value().sqrt()) { return shrink }
   1.0
+}
+
+// What fills in often fades with distance, and takes no slots once it's gone. F64s would keep it
+// seven times as far as F32s do. So it's dropped where the table's own floats would lose it, in
+// units of the smallest entry.
+fn negligible_for<T: Float + Ordered>(cells: [Cell<T>]) -> F64 {
+  smallest = cells.min_by(cell => cell.value.abs()) else return 0.0
+  F64(smallest.value.abs()) * F64(T.smallest_normal() * T.epsilon())
 }
 
 // Returns every unknown. `given` has an item for each row: its load if its unknown is free, or else

@@ -1,7 +1,7 @@
 // What a prepared system takes. test/large_systems.stet has the tables of a million rows.
 import banded { Layout, Pattern, System, Table }
 import ./samples { at }
-import ./systems { assembled, beam, ring_of, springs, table_of }
+import ./systems { assembled, beam, is_within, ring_of, springs, table_of }
 
 test "slots count six for each row, four more, and two for each cell that's kept" {
   layout = each(Layout.all)
@@ -34,4 +34,22 @@ test "a beam's slots grow with its rows" {
 
 test "a table with more rows than its limit could hold is refused" {
   expect System.prepare(Table(Pattern(1 << 20, []), 0.0), limit: 1000) fails :over_limit
+}
+
+test "a grid of F32s doesn't keep cells that have faded past what an F32 could hold" {
+  width = 100
+  unit = each(1.0, 1e-30, 1e30)
+  var parts = List.filled_by(width * width, row => (at(row, row), 1000.0 * unit))
+  for row in 0..width * width {
+    for other in [row - width, row - 1] {
+      if other < 0 or (other == row - 1 and row % width == 0) { continue }
+      parts += [(at(row, other), -unit), (at(other, row), -unit)]
+    }
+  }
+
+  // With every cell that fills in, it would take 400 slots for each row.
+  table = assembled<F32>(width * width, parts)
+  system = System.prepare(table, limit: 140 * table.size())
+  loads = table.multiply(List.filled(table.size(), F32(1)))
+  expect is_within(system.solve(loads, F32(1e-3 * unit)), List.filled(table.size(), 1.0), 1e-6)
 }
