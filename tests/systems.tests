@@ -3,15 +3,12 @@ import banded { Layout, Pattern, Position, SolveProblem, System, Table }
 import ./samples { at, cells_of }
 
 // A 0 isn't an entry.
-pub fn table_of(rows: [List<F64>], layout: Layout? = none) -> Table<F64> {
-  positions = cells_of(rows.size).filter(cell => rows[cell.row][cell.column] != 0.0)
-  var table = Table(Pattern(rows.size, positions), 0.0, layout)
-  for cell in positions {
-    table.set(cell.row, cell.column, rows[cell.row][cell.column])
-  }
-
-  table
+pub fn table_in<T: Float + Ordered>(rows: [List<F64>], layout: Layout? = none) -> Table<T> {
+  parts = cells_of(rows.size).map(cell => (cell, rows[cell.row][cell.column]))
+  assembled(rows.size, parts.filter(part => part.1 != 0.0), layout)
 }
+
+pub fn table_of(rows: [List<F64>], layout: Layout? = none) -> Table<F64> { table_in(rows, layout) }
 
 pub fn springs(layout: Layout) -> Table<F64> {
   table_of([[2.0, -1.0, 0.0], [-1.0, 2.0, -1.0], [0.0, -1.0, 2.0]], layout)
