@@ -2,7 +2,7 @@
 import banded { Layout, Position, System }
 import random
 import ./samples { at, cells_of }
-import ./systems { assembled, ring_of }
+import ./systems { assembled, ring_of, table_in, table_of }
 
 // A beam of 2 * elements + 3 unknowns. Element `hinge` starts with a slope of its own, which is
 // unknown 2 * hinge + 2. If the beam's left end is clamped, just that and those after it can swing.
@@ -50,4 +50,19 @@ test "a refusal names an unknown by the caller's numbering, even in a ring" {
   var ring = ring_of<F64>(100, -1.0, 4.0, -1.0)
   for row in loose - 1..=loose + 1 { ring.set(row.floor_mod(100), loose, 0.0) }
   expect System.prepare(ring) fails :undetermined(loose)
+}
+
+test "a row in much larger units doesn't get a determined unknown named" {
+  layout = each(Layout.all)
+  wide = table_of(
+    [[1e17, 1e17, 0.0, 0.0], [0.0, 1.0, 0.0, 0.0], [0.0, 5.0, 5.0, -3.0], [0.0, 0.0, 0.0, 0.0]],
+    layout,
+  )
+  expect System.prepare(wide) fails :undetermined(2 | 3)
+
+  narrow = table_in<F32>(
+    [[5.0, 0.0, 0.0, 0.0], [7.0, 0.0, 3.0, 9.0], [0.0, 0.0, 0.0, 0.0], [9e8, -3e8, 1e8, 0.0]],
+    layout,
+  )
+  expect System.prepare(narrow) fails :undetermined(1 | 2 | 3)
 }
