@@ -72,16 +72,27 @@ fn rank(take rows: List<List<Int>>) -> Int {
 
 test "the unknown that's named is undetermined in exact arithmetic, in any units" (seed: u16) {
   var rng = random.new(Int(seed))
-  for _ in 0..50 {
+  for _ in 0..200 {
     size = 2 + rng.below(6)
-    rows = List.filled_by(size, _ => List.filled_by(size, _ => if rng.below(5) < 2 {
+    var rows = List.filled_by(size, _ => List.filled_by(size, _ => if rng.below(5) < 2 {
       rng.below(15) - 7
     } else {
       0
     }))
 
+    // A row that nearly repeats another leaves rounding errors where there should be zeros.
+    if rng.below(2) == 0 {
+      repeated = rows[rng.below(size)].map(n => 3 * n + if rng.below(5) == 0 { 1 } else { 0 })
+      rows[rng.below(size)] = repeated
+    }
+
     units = List.filled_by(size, _ => 1.0.ldexp(100 * rng.below(3)))
-    table = table_of(rows.map(row => List.filled_by(size, i => F64(row[i]) * units[i])))
+    var row_units = List.filled(size, 1.0)
+    row_units[rng.below(size)] = 1.0.ldexp([0, 0, 60, 200][rng.below(4)])
+    table = table_of(List.filled_by(size, r => {
+      List.filled_by(size, c => F64(rows[r][c]) * row_units[r] * units[c])
+    }))
+
     _ = System.prepare(table) catch problem {
       :undetermined(named) = problem else fail problem
 
