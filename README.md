@@ -132,7 +132,11 @@ A ring is eliminated round both sides at once, which keeps its numbers from grow
 
 Elimination is always done in F64s. So a table of F32s gets the unknowns that the same numbers would as F64s, rounded once at the end. To save slots, it only drops cells that fill in at under about 1e-45 of its smallest entry. The cutoff applies to those rounded unknowns, and misfits are worked out in the table's own floats.
 
+**Unknowns may be in any units, and one row may be in much larger ones.** If a row's entry is over 1,000 times every other in its column, or is the only one there, the row counts for that many times less when other columns choose their pivots. So `[2, 2e20], [1, 1]` is solved accurately, as are several such rows that keep to columns of their own. The limit is that large rows which share their large columns look just like unknowns in other units, and are taken for that. They can then swamp the smaller rows, so that a sound table is refused, or gets a poor answer under a tolerance that suits the large rows. Scale such rows, and their loads, yourself. A row that's under 1,000 times larger can cost about three digits.
+
 **Rounding can hide that a table is singular,** and the tolerance is the only rule for that. Preparing only refuses a table if an unknown has nothing but exact zeros left to determine it. `[49, 49], [1, 1]` is singular, but is prepared. The loads `[49, 2]` are then refused for their misfit, and `[49, 1]` get one of their many answers. So an answer doesn't show that a model is properly supported, and on a table that's nearly singular, a small misfit doesn't mean a small error. Rounding can also make such a table look singular.
+
+**The unknown that a refusal names can be wrong.** It's the one that moves most, weighed by its column's largest entry, in a motion that the free rows don't resist. A row in larger units is allowed for, as above. Rounding also moves determined unknowns a little, so one of those can be named if the supported part is itself nearly singular, or if several rows that share columns are in much larger units than the rest.
 
 | `PrepareProblem` | When |
 |-|-|
@@ -214,12 +218,13 @@ It isn't proved that you get an answer, or that a refusal is right. Some tables 
 - That such a product is the same in every layout, and that unless a sum overflows, a row of n terms is within n epsilons of a full table's, relative to the total size of its terms. Both are tested on up to 7 rows.
 - A product with any other arithmetic, such as `+` on Ints, and that its failure reaches you.
 - That widening within a layout keeps every cell that was stored, padding included.
-- That elimination rounds just as it would on the full table, given the same order, on up to 24 rows, and that some sample beams and tables of tiny or huge numbers get their answers.
+- That elimination rounds just as it would on the full table, given the same order and the same rule for pivots, on up to 24 rows, and that some sample beams and tables of tiny or huge numbers get their answers.
 - That chains and rings which are far from singular get their answers, numbered forward, backward or at random, on up to 500 rows. A few rings are tried on a million.
+- That tables get accurate answers with their unknowns in mixed units, and with one row in much larger ones, on up to 9 rows.
 - That F32s get the same refusal to prepare as F64s, or their answer rounded, on up to 40 rows, and that long pipes and chains of F32s get accurate answers.
 - That an answer, a refusal to solve and a system's slots are the same in every layout, on up to 7 rows.
 - That a solve is refused for its misfit just when the answer, with any zeros from its cutoff, misses a load by more than the tolerance, on up to 7 rows.
 - That `slots()` counts what's described above, that a limit of just that many is accepted, and that a ring's and a beam's slots grow with their rows. A script tries tables of a million rows. Memory was only measured by hand.
-- That the unknown that a refusal names is undetermined, by comparing with exact arithmetic on up to 7 rows. Those tests mix the columns' units but not the rows', where REVIEWS.md shows a wrong name.
+- That the unknown that a refusal names is undetermined, by comparing with exact arithmetic on up to 7 rows. Those tests mix the unknowns' units, and put one row in much larger ones. Hinged beams are tried on up to 400 elements.
 - That preparing and solving refuse bad input, and with which problem, and that a good cutoff is accepted.
 - Which `Problem` any other refusal gives, and its message.

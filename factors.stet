@@ -6,6 +6,7 @@ import ./lines { Cell, Lines }
 import ./order { Order }
 import ./position { Side, max_size }
 import ./problem { PrepareProblem }
+import ./units { Towers, towers_of }
 
 // Each step eliminates one unknown. Rows are never moved, so it says which row was its pivot's.
 pub type Factors {
@@ -35,6 +36,7 @@ pub fn Factors.new(
   }
 
   size = Side(columns.size())
+  towers = towers_of(columns, is_held)
   var factors = Factors { order, pivots: [], lower: Lines(), upper: Lines() }
   var column = Column(size), above = List<Cell<F64>>(), below = List<Cell<F64>>()
   for step in 0..size {
@@ -70,9 +72,9 @@ pub fn Factors.new(
     }
 
     // Only an exact zero is no pivot. Any threshold would refuse some table for its units.
-    largest =
-      below.find_max_by(cell => cell.value.abs()) else fail :undetermined(factors.loosest(above))
-    pivot = below.remove(largest)
+    best = below.find_max_by(cell => towers[cell.index].merit(unknown, cell.value))
+      else fail :undetermined(factors.loosest(above, columns, towers))
+    pivot = below.remove(best)
     for edit cell in below { cell.value /= pivot.value }
     column.steps[pivot.index] = step
     factors.pivots.push(pivot)
@@ -128,24 +130,27 @@ fn Factors.substitute_back(self, edit items: [F64]) {
 // Names an undetermined unknown, when the next column has only the cells `above` and so no pivot.
 // Its own unknown isn't a safe choice, since rounding may have given its row to an earlier column
 // that should have had none. So this finds how the earlier unknowns would move to make up for it,
-// and takes the one that moves most, weighed by its pivot so that its units don't matter.
-fn Factors.loosest(self, above: [Cell<F64>]) -> Int {
-  var moves = List.filled(@pivots.size, 0.0), loosest = @pivots.size, most = 0.0
-  for cell in above {
-    moves[cell.index] = cell.value
-    most = max(most, cell.value.abs())
-  }
-
+// and takes the one that moves most. A move is weighed by the largest entry in its column, with
+// each row in its own units, so that neither the unknowns' units nor one row's matter.
+fn Factors.loosest(self, above: [Cell<F64>], columns: Lines<F64>, towers: [Towers]) -> Int {
+  var moves = List.filled(@pivots.size, 0.0)
+  for cell in above { moves[cell.index] = cell.value }
   @substitute_back(edit moves)
-  for step, pivot in @pivots {
-    weight = (moves[step] * pivot.value).abs()
-    if weight > most {
-      loosest = step
-      most = weight
+  moves.push(1.0)
+
+  var loosest = @order.unknown_of(@pivots.size), most = 0.0
+  for step, move in reverse moves {
+    unknown = @order.unknown_of(step)
+    for cell in columns.line(unknown) {
+      weight = (move * cell.value).abs() / towers[cell.index].unit()
+      if weight > most {
+        loosest = unknown
+        most = weight
+      }
     }
   }
 
-  @order.unknown_of(loosest)
+  loosest
 }
 
 // The column that's being eliminated. Its cells come out in the order of the steps that their rows

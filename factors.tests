@@ -19,20 +19,40 @@ test "a column that cancels has no pivot" {
   expect factors_of([[1.0, 1.0], [1.0, 1.0]]) fails :undetermined(1)
 }
 
+// The most that a row's entry exceeds all the others in its column by, if that's over 1,000 times.
+// It leaves out the column `except`.
+fn towering(rows: [List<F64>], row: Int, except: Int) -> F64 {
+  var most = 1.0
+  for column in 0..rows.size {
+    others = List.filled_by(rows.size, r => if r == row { 0.0 } else { rows[r][column].abs() })
+    factor = rows[row][column].abs() / (others.max() else never)
+    if column != except and factor > 1000.0 { most = max(most, factor) }
+  }
+
+  most
+}
+
 // Textbook elimination on every cell, or none if it finds no pivot. The rows that are left stay in
 // their order, so a tie goes to the one that came first.
 fn eliminate(take rows: List<List<F64>>, take loads: List<F64>) -> List<F64>? {
   size = rows.size
+  table = rows
+  var origins = List.filled_by(size, row => row)
   for k in 0..size {
+    merits = List.filled_by(size, row => {
+      (rows[row][k].abs() / towering(table, origins[row], k), rows[row][k].abs())
+    })
+
     var best = k
     for row in k..size {
-      if rows[row][k].abs() > rows[best][k].abs() { best = row }
+      if merits[row] > merits[best] { best = row }
     }
 
     if rows[best][k] == 0.0 { return none }
     for row in reverse k..best {
       rows.swap(row, row + 1)
       loads.swap(row, row + 1)
+      origins.swap(row, row + 1)
     }
 
     for row in k + 1..size {
@@ -60,8 +80,9 @@ test "it rounds just as elimination on the full table does" (
 ) {
   var rng = random.new(Int(seed))
   rows = List.filled_by(size, _ => {
+    unit = if rng.below(8) == 0 { 1e6 } else { 1.0 }
     List.filled_by(size, _ => if rng.below(100) < filled {
-      F64(rng.below(9) - 4) / 3.0
+      unit * F64(rng.below(9) - 4) / 3.0
     } else {
       0.0
     })

@@ -76,10 +76,10 @@ test "an answer is refused if its zeros make it miss a load" {
 }
 
 test "an answer that only fits with its zeros is given" {
-  // The last row says that unknown 0 is 0, but rounding leaves it at -1.5e-16.
-  table = table_of([[1.0, 0.0, 2.0], [3.0, 2.0, 2.0], [1.0, 0.0, 0.0]], each(Layout.all))
+  // The last row says that unknown 0 is 0, but rounding leaves it at 3.7e-17.
+  table = table_of([[1.0, 1.0, 1.0], [3.0, 1.0, 2.0], [1.0, 0.0, 0.0]], each(Layout.all))
   system = System.prepare(table)
-  loads = [2.0, 4.0, 0.0]
+  loads = [2.0, 3.0, 0.0]
   expect system.solve(loads, 0.0) fails :misfit(_)
   expect system.solve(loads, 0.0, 1e-12) == [0.0] + system.solve(loads, 1e-9)[1..]
 }
