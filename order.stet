@@ -33,32 +33,61 @@ pub fn Order.new<T: Float + Ordered>(
   for row in 0..rows.size() { longest = max(longest, span_of(rows.line(row), is_held)) }
   allowed = min(longest - min_gain, max_span)
 
-  var unknowns = List<Side>(), is_listed = List.filled(is_held.size, false), done = 0
+  var found = Found(is_held.size), done = 0
   for start in 0..is_held.size {
-    if is_listed[start] { continue }
-    is_listed[start] = true
-    unknowns.push(start)
-    while done < unknowns.size {
+    invariant found.is_listed.size == is_held.size
+      and every earlier in 0..start { found.is_listed[earlier] }
+
+    found.add(start)
+    while done < found.unknowns.size {
+      invariant found.is_listed.size == is_held.size
+        and every earlier in 0..=start { found.is_listed[earlier] }
       decreases is_held.size - done
 
-      if not is_held[unknowns[done]] {
-        for shared_row in columns.line(unknowns[done]) {
-          for cell in rows.line(shared_row.index) {
-            if is_held[cell.index] or is_listed[cell.index] { continue }
-            is_listed[cell.index] = true
-            unknowns.push(cell.index)
-          }
-        }
+      unknown = found.unknowns[done]
+      if not is_held[unknown] {
+        for entry in columns.line(unknown) { found.add_free(rows.line(entry.index), is_held) }
       }
 
-      // A row that this unknown was the first of has all of its others in the rest of the list.
-      if unknowns.size - done > allowed { return Order.as_numbered() }
+      // If this is a row's first unknown, its others are all in the rest of the list.
+      if found.unknowns.size - done > allowed { return Order.as_numbered() }
       done += 1
     }
   }
 
-  unknowns.reverse()
-  Order { unknowns }
+  Order { unknowns: found.unknowns.reversed() }
+}
+
+// The unknowns that the search has reached, each once.
+type Found { unknowns: List<Side>, is_listed: List<Bool> }
+  claim @unknowns.size == @is_listed.count(is_listed => is_listed)
+  claim every unknown in @unknowns { unknown < @is_listed.size }
+
+fn Found.new(size: Side) -> Found { Found { unknowns: [], is_listed: List.filled(size, false) } }
+
+fn Found.add(edit self, unknown: Side) {
+  require unknown < @is_listed.size
+  claim @is_listed[unknown] and @keeps(old self)
+
+  if @is_listed[unknown] { return }
+  @is_listed[unknown] = true
+  @unknowns.push(unknown)
+}
+
+fn Found.add_free<T: Float + Ordered>(edit self, row: [Cell<T>], is_held: [Bool]) {
+  claim @keeps(old self)
+
+  for cell in row {
+    invariant @keeps(old self)
+
+    if not is_held[cell.index] { @add(cell.index) }
+  }
+}
+
+spec fn Found.keeps(self, before: Found) -> Bool {
+  @is_listed.size == before.is_listed.size
+    and @unknowns.size >= before.unknowns.size
+    and every unknown, was_listed in before.is_listed { not was_listed or @is_listed[unknown] }
 }
 
 fn span_of<T: Float + Ordered>(row: [Cell<T>], is_held: [Bool]) -> Int {
