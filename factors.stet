@@ -1,7 +1,6 @@
-// Gaussian elimination with row exchanges. It does a full table's arithmetic in the same order, but
-// skips the zeros, so its time and slots follow the cells that fill in and not the width of a band.
-// That keeps a ring as cheap as a chain. It's always done in F64s, since rounding adds up along a
-// chain until F32s have no digits left.
+// Gaussian elimination with row exchanges. It skips the zeros, so its time and slots follow the
+// cells that fill in and not the width of a band. It's always done in F64s, since rounding adds up
+// along a chain until F32s have no digits left.
 import ./lines { Cell, Lines }
 import ./order { Order }
 import ./position { Side, max_size }
@@ -25,7 +24,7 @@ pub fn Factors.new(
   is_held: [Bool],
   take order: Order,
   room: Int,
-  negligible: F64 = 0.0,
+  negligible: F64,
 ) -> Factors fails PrepareProblem {
   require room >= 2  // That's what it takes with no rows.
   require is_held.size == columns.size(), columns.size() <= max_size
@@ -71,7 +70,7 @@ pub fn Factors.new(
       }
     }
 
-    // Only an exact zero is no pivot. Any threshold would refuse some table for its units.
+    // Any cell that's left will do. A threshold here would refuse some table for its units.
     best = below.find_max_by(cell => towers[cell.index].merit(unknown, cell.value))
       else fail :undetermined(factors.loosest(above, columns, towers))
     pivot = below.remove(best)

@@ -7,7 +7,7 @@ fn factors_of(rows: [List<F64>]) -> Factors {
     columns.push(cells.filter(cell => cell.value != 0.0))
   }
 
-  Factors(columns, List.filled(rows.size, false), Order.as_numbered(), Int.max_value())
+  Factors(columns, List.filled(rows.size, false), Order.as_numbered(), Int.max_value(), 0.0)
 }
 
 test "rows are exchanged for a zero or a tiny pivot" {
