@@ -1,7 +1,7 @@
 # Notes
 
 ## Open questions about the spec
-None.
+- Does rule 13 cover a ring whose rows reach across more than about 30 unknowns, or one that shares its table with a full free row or column, or with a wide grid? For now it doesn't. Those are eliminated as they're numbered, so a sound one may be refused. Renumbering them could take far more slots than they do now.
 
 ## Rules that must always hold
 1. A write never lands in another cell, and one that's refused changes nothing.

@@ -128,13 +128,13 @@ A free row's *misfit* is the absolute difference between its load and its item i
 
 The method is elimination with row exchanges, so the table needn't be symmetric, and its main diagonal may hold zeros. A table whose numbers are all tiny or all huge is scaled first.
 
-A ring is eliminated round both sides at once, which keeps its numbers from growing, so it doesn't matter how it's numbered. That's done by renumbering the unknowns inside the system, whenever a search from neighbor to neighbor brings each row's free unknowns within a span of 64, and shortens the longest span by 4 or more. Other tables are taken as you numbered them. So a ring that shares its table with a full free row or column, or with a wide grid, can still be refused though it's sound.
+A ring is eliminated round both sides at once, which keeps its numbers from growing, so it doesn't matter how it's numbered. That's done by renumbering the unknowns inside the system, whenever a search from neighbor to neighbor brings each row's free unknowns within a span of 64, and shortens the longest span by 4 or more. Other tables are taken as you numbered them. So a sound ring can still be refused if its rows reach across more than about 30 unknowns, or if it shares its table with a full free row or column, or with a wide grid.
 
 Elimination is always done in F64s. So a table of F32s gets the unknowns that the same numbers would as F64s, rounded once at the end. To save slots, it only drops cells that fill in at under about 1e-45 of its smallest entry. The cutoff applies to those rounded unknowns, and misfits are worked out in the table's own floats.
 
 **Unknowns may be in any units, and one row may be in much larger ones.** If a row's entry is over 1,000 times every other in its column, or is the only one there, the row counts for that many times less when other columns choose their pivots. So `[2, 2e20], [1, 1]` is solved accurately, as are several such rows that keep to columns of their own. The limit is that large rows which share their large columns look just like unknowns in other units, and are taken for that. They can then swamp the smaller rows, so that a sound table is refused, or gets a poor answer under a tolerance that suits the large rows. Scale such rows, and their loads, yourself. A row that's under 1,000 times larger can cost about three digits.
 
-**Rounding can hide that a table is singular,** and the tolerance is the only rule for that. Preparing only refuses a table if an unknown has nothing but exact zeros left to determine it. `[49, 49], [1, 1]` is singular, but is prepared. The loads `[49, 2]` are then refused for their misfit, and `[49, 1]` get one of their many answers. So an answer doesn't show that a model is properly supported, and on a table that's nearly singular, a small misfit doesn't mean a small error. Rounding can also make such a table look singular.
+**Rounding can hide that a table is singular,** and the tolerance is the only rule for that. Preparing only refuses a table if an unknown has nothing but exact zeros, or cells that were dropped as above, left to determine it. `[49, 49], [1, 1]` is singular, but is prepared. The loads `[49, 2]` are then refused for their misfit, and `[49, 1]` get one of their many answers. So an answer doesn't show that a model is properly supported, and on a table that's nearly singular, a small misfit doesn't mean a small error. Rounding can also make such a table look singular.
 
 **The unknown that a refusal names can be wrong.** It's the one that moves most, weighed by its column's largest entry, in a motion that the free rows don't resist. A row in larger units is allowed for, as above. Rounding also moves determined unknowns a little, so one of those can be named if the supported part is itself nearly singular, or if several rows that share columns are in much larger units than the rest.
 
@@ -155,7 +155,7 @@ Elimination is always done in F64s. So a table of F32s gets the unknowns that th
 | `:not_finite` | The answer or a misfit is infinite or NaN. |
 | `:misfit(Misfit { row, amount })` | A misfit exceeds the tolerance. This is the largest, and the first of equals. |
 
-A system of n rows takes 6n + 4 slots, and two more for each number that it keeps: the free rows' entries that aren't zero, and the cells that elimination leaves on either side of its pivots. One that's renumbered takes n more. A ring takes up to about 24n. A wide grid isn't renumbered, so it takes about 4n times its width, and scattered entries or a full row can take n². Running out of memory stops the program, so give a limit if you aren't sure. Accepted or refused, preparing takes at most about twice the limit in memory, at 8 bytes for a slot.
+A system of n rows takes 6n + 4 slots, and two more for each number that it keeps: the free rows' entries that aren't zero, and the cells that elimination leaves on either side of its pivots. One that's renumbered takes n more. A ring with three entries in each row takes up to about 24n. A wide grid isn't renumbered, so it takes about 4n times its width, and scattered entries or a full row can take n². Running out of memory stops the program, so give a limit if you aren't sure. Accepted or refused, preparing takes at most about 2.5 times the limit in memory, at 8 bytes for a slot.
 
 ### Tiny unknowns
 Rounding leaves dust in an answer, such as a slope of 1.4e-15 where a beam is level. Give a *cutoff*, and each free unknown whose absolute value is less than that comes back as exactly 0, with no minus sign. The others are just what they'd be without it.
@@ -202,7 +202,7 @@ These hold for every size, pattern and layout, given enough memory. They're prov
 
 **Solving**
 
-It isn't proved that you get an answer, or that a refusal is right. Some tables that have an answer are refused, as [REVIEWS.md](REVIEWS.md) shows. What's proved is about the answers and systems that you do get.
+It isn't proved that you get an answer, or that a refusal is right. Some tables that have an answer are refused, as [Solving](#solving) describes. What's proved is about the answers and systems that you do get.
 - An answer is finite and keeps your held values exactly. Multiplied by the table as it was when prepared, it gives back each free row's load within your tolerance. That's checked on every call, after any cutoff, and the proof is that no answer escapes the check. It doesn't show that the unknowns are close to the true ones.
 - A cutoff turns each free unknown that's under it into 0, with no minus sign, and leaves every other exactly as it would be without one. So a cutoff of 0 changes no unknown.
 - A cutoff that's negative, infinite or NaN never gets an answer.

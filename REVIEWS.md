@@ -1,4 +1,5 @@
 # Reviews
+Each review is of the commit that it names. Bugs 1 to 3 have since been mended, and so have the gaps about a pipe and a chain in F32 and about one row in much larger units. README.md gives the limits that remain.
 
 ## 2027-01-07, of 8f82580
 Two bugs, both in solving. Neither gives an answer that misses its tolerance. None was found in storage, products or the cutoff.
