@@ -1,7 +1,7 @@
 // Answers are compared by their bits, since `==` can't tell 0 from -0.
 import banded { Layout, Misfit, Pattern, SolveProblem, System, Table }
 import ./samples { at }
-import ./systems { beam, bits_of, is_close, refusal, table_of }
+import ./systems { beam, bits_of, is_close, refusal, table_in, table_of }
 
 fn identity(layout: Layout) -> Table<F64> {
   table_of([[1.0, 0.0, 0.0], [0.0, 1.0, 0.0], [0.0, 0.0, 1.0]], layout)
@@ -50,6 +50,12 @@ test "F32s are cut off too" {
   for row in 0..2 { table.set(row, row, 2.0) }
   answer = System.prepare(table).solve([F32(2e-8), 3.0], 0.001, 1e-6)
   expect bits_of(answer.map(unknown => F64(unknown))) == bits_of([0.0, 1.5])
+}
+
+test "the cutoff applies to an unknown once it's rounded to an F32" {
+  third = F32(0.33333334)  // This is rounded up, so a third is under it until that's rounded too.
+  system = System.prepare(table_in<F32>([[3.0]], each(Layout.all)))
+  expect system.solve([F32(1)], 1e-6, third) == [third]
 }
 
 test "the cutoff is in the unknowns' units, even if the table is scaled" {

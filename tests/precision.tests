@@ -1,8 +1,8 @@
 // What choosing F32 costs.
-import banded { Position, System, Table }
+import banded { Layout, Position, System, Table }
 import random
 import ./samples { at }
-import ./systems { assembled, is_within }
+import ./systems { assembled, is_within, table_in, table_of }
 
 fn pipe(nodes: Int) -> Table<F32> {
   parts = List.filled_by(nodes - 1, e => [
@@ -29,6 +29,15 @@ test "a long pipe of F32s has its ends' pressure all along it" {
 
 test "pressure rises evenly along a long pipe of F32s" {
   expect is_within(pressures(10_001, 0.0, 1.0), List.filled_by(10_001, i => F64(i) / 1e4), 1e-6)
+}
+
+test "an answer that only an F64 could hold is refused in F32s" {
+  layout = each(Layout.all)
+  narrow = System.prepare(table_in<F32>([[1e-30]], layout))
+  expect narrow.solve([F32(1e30)], F32.infinity()) fails :not_finite
+
+  wide = System.prepare(table_of([[1e-30]], layout))
+  expect is_within(wide.solve([1e30], F64.infinity()), [1e60], 1e45)
 }
 
 // The bits of the answer once it's rounded to F32s, or else the refusal.

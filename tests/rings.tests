@@ -27,6 +27,25 @@ test "one load on a ring spreads to both sides" {
   expect is_within([answer[0], answer[1], answer[199]], expected, 1e-9)
 }
 
+test "heat is carried round a ring that's held in two places" {
+  ring = ring_of<F64>(400, 2.0, 2.0, -3.0).converted(each(Layout.all))
+  ones = List.filled(400, 1.0)
+  expect is_within(System.prepare(ring, [100, 300]).solve(ones, 1e-9), ones, 1e-9)
+}
+
+test "heat is carried round a ring with 25 neighboring entries in each row" {
+  var parts = List<(Position, F64)>()
+  for row in 0..400 {
+    for offset in -12..=12 {
+      value = if offset.abs() <= 1 { [2.0, 2.0, -3.0][offset + 1] } else { 0.001 }
+      parts.push((at(row, (row + offset).floor_mod(400)), value))
+    }
+  }
+
+  system = System.prepare(assembled<F64>(400, parts, each(Layout.all)))
+  expect is_within(system.solve(List.filled(400, 1.022), 1e-9), List.filled(400, 1.0), 1e-9)
+}
+
 // Whether every ring that has these entries in each row has eigenvalues within a factor of
 // about 20.
 fn is_far_from_singular(entries: [F64]) -> Bool {

@@ -12,6 +12,12 @@ test "slots count six for each row, four more, and two for each cell that's kept
   expect System.prepare(springs(layout)).slots() == 6 * 3 + 4 + 2 * (7 + 4)
 }
 
+test "even a table of no rows needs a limit of 4" {
+  table = table_of([], each(Layout.all))
+  expect System.prepare(table, limit: 4) succeeds
+  expect System.prepare(table, limit: each(3, 0)) fails :over_limit
+}
+
 test "a table that's renumbered takes one more slot for each row" {
   // Besides its main diagonal, this has just a far corner, which its factors keep as one cell.
   parts = List.filled_by(100, row => (at(row, row), 2.0)) + [(at(0, 99), 1.0)]

@@ -94,6 +94,13 @@ test "a misfit that overflows is refused, even after a row that misses" {
   expect system.solve([1.0, 1e308, 1e308, -1e308], each(0.0, F64.infinity())) fails :not_finite
 }
 
+test "a held row's reaction may overflow without a refusal" {
+  table = table_of([[1e308, 1e308], [0.0, 1.0]], each(Layout.all))
+  answer = System.prepare(table, [0]).solve([10.0, 2.0], 0.0)
+  expect answer == [10.0, 2.0]
+  expect table.multiply(answer) == [F64.infinity(), 2.0]
+}
+
 test "an unknown that nothing determines is named, unless it's held" {
   table = table_of([[1.0, 0.0, 0.0], [0.0, 0.0, 0.0], [0.0, 0.0, 1.0]], each(Layout.all))
   expect System.prepare(table) fails :undetermined(1)
@@ -132,6 +139,21 @@ test "the first entry that isn't finite is named, even in a held row" {
   table.set(2, 1, F64.nan())
   expect System.prepare(table) fails :entry_not_finite(at(1, 2))
   expect System.prepare(table, [1]) fails :entry_not_finite(at(1, 2))
+}
+
+test "preparing looks at the background, the held unknowns, the entries and the limit, in order" {
+  layout = each(Layout.all)
+  corner = Pattern(2, [at(0, 0)])
+  var on_ones = Table(corner, 1.0, layout), table = Table(corner, 0.0, layout)
+  on_ones.set(0, 0, F64.nan())
+  table.set(0, 0, F64.nan())
+  expect System.prepare(on_ones, [7], limit: 0) fails :background_not_zero
+  expect System.prepare(table, [7], limit: 0) fails :held_outside_table(7)
+  expect System.prepare(table, limit: 0) fails :entry_not_finite(at(0, 0))
+
+  table.set(0, 0, 1.0)
+  expect System.prepare(table, limit: 0) fails :over_limit
+  expect System.prepare(table) fails :undetermined(1)
 }
 
 test "a refusal's message names what was wrong" {

@@ -19,6 +19,15 @@ test "one row in much larger units doesn't swamp another" {
   expect is_close(System.prepare(table).solve([2e20, 2.0], 1e5), [1.0, 1.0])
 }
 
+test "several rows may be in much larger units, if they keep to columns of their own" {
+  table = table_of(
+    [[2.0, 2e20, 0.0, 0.0], [1.0, 1.0, 0.0, 0.0], [0.0, 0.0, 2.0, 2e20], [0.0, 0.0, 1.0, 1.0]],
+    each(Layout.all),
+  )
+  answer = System.prepare(table).solve([2e20, 2.0, 2e20, 2.0], 1e5)
+  expect is_within(answer, [1.0, 1.0, 1.0, 1.0], 1e-9)
+}
+
 // Rows that are far from singular, since each has one entry that outweighs the rest, in a column of
 // its own. The rest are ordinary, or as tiny as 1e-20.
 fn sound_rows(edit rng: random.Rng) -> List<List<F64>> {
