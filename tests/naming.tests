@@ -1,29 +1,23 @@
 // Which unknown a refusal names.
 import banded { Layout, Position, System }
 import random
-import ./samples { at, cells_of }
-import ./systems { assembled, ring_of, table_in, table_of }
+import ./samples { at }
+import ./systems { assembled, beam_element, end_to_end, ring_of, table_in, table_of }
 
 // A beam of 2 * elements + 3 unknowns. Element `hinge` starts with a slope of its own, which is
 // unknown 2 * hinge + 2. If the beam's left end is clamped, just that and those after it can swing.
 fn hinged_beam(elements: Int, hinge: Int, length: F64) -> List<(Position, F64)> {
-  (side, square) = (6.0 * length, length * length)
-  element = [
-    [12.0, side, -12.0, side],
-    [side, 4.0 * square, -side, 2.0 * square],
-    [-12.0, -side, 12.0, -side],
-    [side, 2.0 * square, -side, 4.0 * square],
-  ]
+  element = beam_element(length)
+  swinging = end_to_end(element, elements - hinge).map(((cell, value)) => {
+    (at(past_hinge(hinge, cell.row), past_hinge(hinge, cell.column)), value)
+  })
 
-  var parts = List<(Position, F64)>()
-  for e in 0..elements {
-    unknowns = List.filled_by(4, i => 2 * e + i + if (e, i) > (hinge, 0) { 1 } else { 0 })
-    for cell in cells_of(4) {
-      parts.push((at(unknowns[cell.row], unknowns[cell.column]), element[cell.row][cell.column]))
-    }
-  }
+  end_to_end(element, hinge) + swinging
+}
 
-  parts
+// Numbers an unknown of the swinging part, which only shares its first deflection with the rest.
+fn past_hinge(hinge: Int, unknown: Int) -> Int {
+  if unknown == 0 { 2 * hinge } else { 2 * hinge + unknown + 1 }
 }
 
 test "a hinged beam's refusal names an unknown that can swing" {

@@ -2,16 +2,10 @@
 import banded { Layout, Position, System, Table }
 import random
 import ./samples { at }
-import ./systems { assembled, is_within, table_in, table_of }
+import ./systems { assembled, end_to_end, is_within, table_in, table_of }
 
 fn pipe(nodes: Int) -> Table<F32> {
-  parts = List.filled_by(nodes - 1, e => [
-    (at(e, e), 1.0),
-    (at(e, e + 1), -1.0),
-    (at(e + 1, e), -1.0),
-    (at(e + 1, e + 1), 1.0),
-  ])
-  assembled(nodes, parts.flat_map(element => copy element[..]))
+  assembled(nodes, end_to_end([[1.0, -1.0], [-1.0, 1.0]], nodes - 1))
 }
 
 // Returns the pressures in a pipe that's held at both ends.

@@ -14,27 +14,34 @@ pub fn springs(layout: Layout) -> Table<F64> {
   table_of([[2.0, -1.0, 0.0], [-1.0, 2.0, -1.0], [0.0, -1.0, 2.0]], layout)
 }
 
-const element: [[F64; 4]; 4] = [
-  [12.0, 6.0, -12.0, 6.0],
-  [6.0, 4.0, -6.0, 2.0],
-  [-12.0, -6.0, 12.0, -6.0],
-  [6.0, 2.0, -6.0, 4.0],
-]
+// The parts of `count` elements that are joined end to end. An element's first half of unknowns are
+// those of its left node, and the rest are its right node's, which the next element shares.
+pub fn end_to_end(element: [List<F64>], count: Int) -> List<(Position, F64)> {
+  var parts = List<(Position, F64)>()
+  cells = cells_of(element.size)
+  for e in 0..count {
+    first = e * element.size / 2
+    for cell in cells {
+      parts.push((at(first + cell.row, first + cell.column), element[cell.row][cell.column]))
+    }
+  }
+
+  parts
+}
 
 // Each node has two unknowns, its deflection and its slope.
+pub fn beam_element(length: F64) -> List<List<F64>> {
+  (side, square) = (6.0 * length, length * length)
+  [
+    [12.0, side, -12.0, side],
+    [side, 4.0 * square, -side, 2.0 * square],
+    [-12.0, -side, 12.0, -side],
+    [side, 2.0 * square, -side, 4.0 * square],
+  ]
+}
+
 pub fn beam(elements: Int, layout: Layout? = none) -> Table<F64> {
-  var positions = List<Position>()
-  for e in 0..elements {
-    for cell in cells_of(4) { positions.push(at(2 * e + cell.row, 2 * e + cell.column)) }
-  }
-
-  var table = Table(Pattern(2 * elements + 2, positions), 0.0, layout)
-  for n, cell in positions {
-    sum = table.get(cell.row, cell.column) + element[n / 4 % 4][n % 4]
-    table.set(cell.row, cell.column, sum)
-  }
-
-  table
+  assembled(2 * elements + 2, end_to_end(beam_element(1.0), elements), layout)
 }
 
 pub fn is_close(answer: [F64], expected: [F64]) -> Bool {

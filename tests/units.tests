@@ -1,8 +1,8 @@
 // Tables whose rows or unknowns are in very different units.
 import banded { Layout, System }
 import random
-import ./samples { at, cells_of }
-import ./systems { assembled, is_close, is_within, table_in, table_of }
+import ./samples { at }
+import ./systems { assembled, end_to_end, is_close, is_within, table_in, table_of }
 
 test "one row in much larger units doesn't make a table look singular" {
   layout = each(Layout.all)
@@ -81,18 +81,14 @@ test "a tiny entry isn't made a pivot just because its row lacks an unknown in o
 }
 
 test "a steel beam in newtons and millimeters bends" {
-  element = [
+  element: List<List<F64>> = [
     [2.4e5, 1.2e8, -2.4e5, 1.2e8],
     [1.2e8, 8e10, -1.2e8, 4e10],
     [-2.4e5, -1.2e8, 2.4e5, -1.2e8],
     [1.2e8, 4e10, -1.2e8, 8e10],
   ]
 
-  parts = List.filled_by(10, e => e).flat_map(e => cells_of(4).map(cell => {
-    (at(2 * e + cell.row, 2 * e + cell.column), element[cell.row][cell.column])
-  }))
-
-  system = System.prepare(assembled<F64>(22, parts, each(Layout.all)), [0, 1])
+  system = System.prepare(assembled<F64>(22, end_to_end(element, 10), each(Layout.all)), [0, 1])
   answer = system.solve(List.filled_by(22, row => if row == 20 { -6000.0 } else { 0.0 }), 0.001)
   expect is_within(answer[20..], [-100.0, -0.015], 1e-7)
 }
