@@ -37,7 +37,7 @@ fn held_for(model: Model<F64>) -> List<Int> {
 }
 
 // The answer's bits, or else the refusal.
-fn outcome(model: Model<F64>, layout: Layout?, tolerance: F64, cutoff: F64) -> Text {
+fn bits_or_refusal(model: Model<F64>, layout: Layout?, tolerance: F64, cutoff: F64) -> Text {
   system = System.prepare(table_for(model, layout), held_for(model)) catch e { return "{e}" }
   "{bits_of(system.solve(model.items[..model.sketch.size], tolerance, cutoff))}" catch e { "{e}" }
 }
@@ -105,7 +105,8 @@ test "every layout gives the same answer or refusal" (ordinary: Model<i8>, extre
   for model in [floats(ordinary), extreme] {
     for tolerance in [0.0, F64.infinity()] {
       for cutoff in cutoffs {
-        expect outcome(model, layout, tolerance, cutoff) == outcome(model, none, tolerance, cutoff)
+        expect bits_or_refusal(model, layout, tolerance, cutoff)
+          == bits_or_refusal(model, none, tolerance, cutoff)
       }
     }
   }

@@ -1,7 +1,6 @@
 // Answers are compared by their bits, since `==` can't tell 0 from -0.
-import banded { Layout, Misfit, Pattern, SolveProblem, System, Table }
-import ./samples { at }
-import ./systems { beam, bits_of, is_close, refusal, table_in, table_of }
+import banded { Layout, Misfit, SolveProblem, System, Table }
+import ./systems { beam, bits_of, is_within, refusal, table_in, table_of }
 
 fn identity(layout: Layout) -> Table<F64> {
   table_of([[1.0, 0.0, 0.0], [0.0, 1.0, 0.0], [0.0, 0.0, 1.0]], layout)
@@ -11,7 +10,7 @@ test "a beam that's loaded in the middle is exactly level there" {
   system = System.prepare(beam(4, each(Layout.all)), [0, 8])
   loads = [0.0, 0.0, 0.0, 0.0, -6.0, 0.0, 0.0, 0.0, 0.0, 0.0]
   answer = system.solve(loads, 1e-9, cutoff: 1e-12)
-  expect is_close(answer, [0.0, -6.0, -5.5, -4.5, -8.0, 0.0, -5.5, 4.5, 0.0, 6.0])
+  expect is_within(answer, [0.0, -6.0, -5.5, -4.5, -8.0, 0.0, -5.5, 4.5, 0.0, 6.0], 1e-9)
 
   var expected = system.solve(loads, 1e-9)
   expect expected[5] != 0.0
@@ -46,8 +45,7 @@ test "a bad cutoff is refused, after the length, the items and the tolerance" {
 }
 
 test "F32s are cut off too" {
-  var table = Table(Pattern(2, [at(0, 0), at(1, 1)]), F32(0), each(Layout.all))
-  for row in 0..2 { table.set(row, row, 2.0) }
+  table = table_in<F32>([[2.0, 0.0], [0.0, 2.0]], each(Layout.all))
   answer = System.prepare(table).solve([F32(2e-8), 3.0], 0.001, 1e-6)
   expect bits_of(answer.map(unknown => F64(unknown))) == bits_of([0.0, 1.5])
 }

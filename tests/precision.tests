@@ -35,7 +35,11 @@ test "an answer that only an F64 could hold is refused in F32s" {
 }
 
 // The bits of the answer once it's rounded to F32s, or else the refusal.
-fn outcome<T: Float + Ordered>(parts: [(Position, F64)], held: [Int], given: [F64]) -> Text {
+fn rounded_or_refusal<T: Float + Ordered>(
+  parts: [(Position, F64)],
+  held: [Int],
+  given: [F64],
+) -> Text {
   system = System.prepare(assembled<T>(given.size, parts), held) catch e { return "{e}" }
   answer = system.solve(given.map(item => T(item)), T.infinity())
   "{answer.map(unknown => F32(F64(unknown)).bits())}"
@@ -57,5 +61,5 @@ test "F32s get the refusal that F64s would, or their answer rounded" (seed: u16)
 
   held = List.filled_by(rng.below(3), _ => rng.below(size))
   given = List.filled_by(size, _ => F64(F32(rng.float() - 0.5)))
-  expect outcome<F32>(parts, held, given) == outcome<F64>(parts, held, given)
+  expect rounded_or_refusal<F32>(parts, held, given) == rounded_or_refusal<F64>(parts, held, given)
 }

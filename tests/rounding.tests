@@ -1,8 +1,7 @@
 // Tables at the edges of what floats can tell.
-import banded { Pattern, System, Table }
+import banded { System }
 import random
-import ./samples { at }
-import ./systems { is_close, table_of }
+import ./systems { is_within, table_in, table_of }
 
 test "a table is solved however tiny or huge all of its numbers are" {
   unit = 1.0.ldexp(each(-1074, -1060, -1000, -600, 0, 600, 1000, 1021))
@@ -13,21 +12,19 @@ test "a table is solved however tiny or huge all of its numbers are" {
   is_held = each(false, true)
   system = System.prepare(table, if is_held { [2] } else { [] })
   given = [-3.0 * unit, -4.0 * unit, if is_held { 3.0 } else { 3.0 * unit }]
-  expect is_close(system.solve(given, 1e-9 * unit), [1.0, -1.0, 3.0])
+  expect is_within(system.solve(given, 1e-9 * unit), [1.0, -1.0, 3.0], 1e-9)
 }
 
 test "a pivot that's smaller than any float isn't taken for zero" {
   unit = 5e-324
   table = table_of([[3.0 * unit, 2.0 * unit], [2.0 * unit, unit]])
-  expect is_close(System.prepare(table).solve([unit, unit], 0.0), [1.0, -1.0])
+  expect is_within(System.prepare(table).solve([unit, unit], 0.0), [1.0, -1.0], 1e-9)
 }
 
 test "tiny and huge F32s are solved too" {
-  unit = F32(1).ldexp(each(-149, 127))
-  var table = Table(Pattern(2, [at(0, 0), at(0, 1), at(1, 0), at(1, 1)]), F32(0))
-  for cell in table.pattern().positions { table.set(cell.row, cell.column, unit) }
-  table.set(1, 0, -unit)
-  expect System.prepare(table).solve([unit, -unit], 0.0) == [1.0, 0.0]
+  unit = 1.0.ldexp(each(-149, 127))
+  table = table_in<F32>([[unit, unit], [-unit, unit]])
+  expect System.prepare(table).solve([F32(unit), F32(-unit)], 0.0) == [1.0, 0.0]
 }
 
 test "a table may mix tiny and huge numbers" {

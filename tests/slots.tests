@@ -1,15 +1,15 @@
 // What a prepared system takes. test/large_systems.stet has the tables of a million rows.
 import banded { Layout, Pattern, System, Table }
 import ./samples { at }
-import ./systems { assembled, beam, is_within, ring_of, springs, table_of }
+import ./systems { assembled, beam, is_within, ring_of, short_chain, table_of }
 
 test "slots count six for each row, four more, and two for each cell that's kept" {
   layout = each(Layout.all)
   expect System.prepare(table_of([], layout)).slots() == 4
-  expect System.prepare(springs(layout), [0, 1, 2]).slots() == 6 * 3 + 4
+  expect System.prepare(short_chain(layout), [0, 1, 2]).slots() == 6 * 3 + 4
 
   // The table has seven entries, and its factors have four cells besides their pivots.
-  expect System.prepare(springs(layout)).slots() == 6 * 3 + 4 + 2 * (7 + 4)
+  expect System.prepare(short_chain(layout)).slots() == 6 * 3 + 4 + 2 * (7 + 4)
 }
 
 test "even a table of no rows needs a limit of 4" {

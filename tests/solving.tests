@@ -1,18 +1,18 @@
 import banded { Layout, Misfit, Pattern, PrepareProblem, SolveProblem, System, Table }
 import ./samples { at }
-import ./systems { beam, bits_of, is_close, refusal, springs, table_of }
+import ./systems { beam, bits_of, is_within, refusal, short_chain, table_in, table_of }
 
 test "one system solves many lists, and a later write to the table doesn't reach it" {
-  var table = springs(each(Layout.all))
+  var table = short_chain(each(Layout.all))
   system = System.prepare(table)
-  expect is_close(system.solve([1.0, 0.0, 1.0], 1e-9), [1.0, 1.0, 1.0])
-  expect is_close(system.solve([0.0, 0.0, 4.0], 1e-9), [1.0, 2.0, 3.0])
+  expect is_within(system.solve([1.0, 0.0, 1.0], 1e-9), [1.0, 1.0, 1.0], 1e-9)
+  expect is_within(system.solve([0.0, 0.0, 4.0], 1e-9), [1.0, 2.0, 3.0], 1e-9)
   table.set(0, 0, 100.0)
-  expect is_close(system.solve([1.0, 0.0, 1.0], 1e-9), [1.0, 1.0, 1.0])
+  expect is_within(system.solve([1.0, 0.0, 1.0], 1e-9), [1.0, 1.0, 1.0], 1e-9)
 }
 
 test "with every unknown held, the answer is the list" {
-  system = System.prepare(springs(each(Layout.all)), [0, 1, 2])
+  system = System.prepare(short_chain(each(Layout.all)), [0, 1, 2])
   expect system.solve([7.0, 8.0, 9.0], 1e-9) == [7.0, 8.0, 9.0]
   expect bits_of(system.solve([-0.0, 5e-324, 1e308], 0.0)) == bits_of([-0.0, 5e-324, 1e308])
 }
@@ -24,8 +24,8 @@ test "a table of no rows has an empty answer" {
 test "a clamped beam bends, and its product gives the reactions" {
   table = beam(2, each(Layout.all))
   answer = System.prepare(table, [0, 1]).solve([0.0, 0.0, 0.0, 0.0, -6.0, 0.0], 1e-9)
-  expect is_close(answer, [0.0, 0.0, -5.0, -9.0, -16.0, -12.0])
-  expect is_close(table.multiply(answer), [6.0, 12.0, 0.0, 0.0, -6.0, 0.0])
+  expect is_within(answer, [0.0, 0.0, -5.0, -9.0, -16.0, -12.0], 1e-9)
+  expect is_within(table.multiply(answer), [6.0, 12.0, 0.0, 0.0, -6.0, 0.0], 1e-9)
 }
 
 test "a beam with no support is refused" {
@@ -41,8 +41,8 @@ test "a beam of 1,000 elements bends to within 0.1%" {
 test "held unknowns may repeat, in any order" {
   pipes = table_of([[1.0, -1.0, 0.0], [-1.0, 4.0, -3.0], [0.0, -3.0, 3.0]], each(Layout.all))
   answer = System.prepare(pipes, [2, 0, 2]).solve([10.0, 0.0, 2.0], 1e-9)
-  expect is_close(answer, [10.0, 4.0, 2.0])
-  expect is_close(pipes.multiply(answer), [6.0, 0.0, -6.0])
+  expect is_within(answer, [10.0, 4.0, 2.0], 1e-9)
+  expect is_within(pipes.multiply(answer), [6.0, 0.0, -6.0], 1e-9)
 }
 
 test "the main diagonal may hold zeros, in any units" {
@@ -50,18 +50,16 @@ test "the main diagonal may hold zeros, in any units" {
   table =
     table_of([[0.0, 2.0 * unit, 0.0], [unit, 0.0, unit], [0.0, unit, 3.0 * unit]], each(Layout.all))
   answer = System.prepare(table).solve([4.0 * unit, 4.0 * unit, 11.0 * unit], 1e-9 * unit)
-  expect is_close(answer, [1.0, 2.0, 3.0])
+  expect is_within(answer, [1.0, 2.0, 3.0], 1e-9)
 }
 
 test "the main diagonal may hold tiny numbers" {
   table = table_of([[1e-20, 1.0], [1.0, 1.0]], each(Layout.all))
-  expect is_close(System.prepare(table).solve([1.0, 2.0], 1e-9), [1.0, 1.0])
+  expect is_within(System.prepare(table).solve([1.0, 2.0], 1e-9), [1.0, 1.0], 1e-9)
 }
 
 test "F32s solve too" {
-  var table = Table(Pattern(2, [at(0, 1), at(1, 0)]), F32(0))
-  table.set(0, 1, 2.0)
-  table.set(1, 0, 4.0)
+  table = table_in<F32>([[0.0, 2.0], [4.0, 0.0]])
   expect System.prepare(table).solve([F32(6), 4.0], 0.0) == [1.0, 3.0]
 }
 
@@ -120,13 +118,13 @@ test "a bad list or tolerance is refused, and the next solve works" {
 
 test "a held unknown that's outside the table is named" {
   outside = each(3, -1)
-  expect System.prepare(springs(each(Layout.all)), [0, outside, 9]) fails :held_outside_table(
+  expect System.prepare(short_chain(each(Layout.all)), [0, outside, 9]) fails :held_outside_table(
     outside
   )
 }
 
 test "the background has to be zero" {
-  table = springs(each(Layout.all))
+  table = short_chain(each(Layout.all))
   expect System.prepare(
     Table(table.pattern(), each(1.0, F64.nan()), table.layout())
   ) fails :background_not_zero
@@ -134,7 +132,7 @@ test "the background has to be zero" {
 }
 
 test "the first entry that isn't finite is named, even in a held row" {
-  var table = springs(each(Layout.all))
+  var table = short_chain(each(Layout.all))
   table.set(1, 2, each(F64.nan(), -F64.infinity()))
   table.set(2, 1, F64.nan())
   expect System.prepare(table) fails :entry_not_finite(at(1, 2))

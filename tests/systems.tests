@@ -10,7 +10,7 @@ pub fn table_in<T: Float + Ordered>(rows: [List<F64>], layout: Layout? = none) -
 
 pub fn table_of(rows: [List<F64>], layout: Layout? = none) -> Table<F64> { table_in(rows, layout) }
 
-pub fn springs(layout: Layout) -> Table<F64> {
+pub fn short_chain(layout: Layout) -> Table<F64> {
   table_of([[2.0, -1.0, 0.0], [-1.0, 2.0, -1.0], [0.0, -1.0, 2.0]], layout)
 }
 
@@ -42,11 +42,6 @@ pub fn beam_element(length: F64) -> List<List<F64>> {
 
 pub fn beam(elements: Int, layout: Layout? = none) -> Table<F64> {
   assembled(2 * elements + 2, end_to_end(beam_element(1.0), elements), layout)
-}
-
-pub fn is_close(answer: [F64], expected: [F64]) -> Bool {
-  answer.size == expected.size
-    and List.filled_by(answer.size, i => (answer[i] - expected[i]).abs()).all(gap => gap <= 1e-9)
 }
 
 pub fn bits_of(items: [F64]) -> List<u64> { items.map(item => item.bits()) }
