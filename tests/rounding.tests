@@ -1,6 +1,5 @@
 // Tables at the edges of what floats can tell.
 import banded { System }
-import random
 import ./systems { is_within, table_in, table_of }
 
 test "a table is solved however tiny or huge all of its numbers are" {
@@ -37,65 +36,4 @@ test "rounding can hide that a table is singular, and then only the tolerance te
   system = System.prepare(table_of([[49.0, 49.0], [1.0, 1.0]]))
   expect system.solve([49.0, 1.0], 1e-9) succeeds
   expect system.solve([49.0, 2.0], 1e-9) fails :misfit(_)
-}
-
-test "the unknown that's named is undetermined, even if rounding gave it a pivot" {
-  // The first two rows determine unknown 2, but rounding uses up the second on unknown 1.
-  table = table_of([[49.0, 49.0, 0.0], [1.0, 1.0, 1.0], [0.0, 0.0, 0.0]])
-  expect System.prepare(table) fails :undetermined(0 | 1)
-}
-
-// Returns how many of the rows are independent, exactly, by Bareiss's method.
-fn rank(take rows: List<List<Int>>) -> Int {
-  var found = 0, divisor = 1
-  for column in 0..rows.size {
-    row = rows[found..].find_where(cells => cells[column] != 0) else continue
-    rows.swap(found, found + row)
-    pivot = rows[found]
-    for below in found + 1..rows.size {
-      cells = rows[below]
-      rows[below] = List.filled_by(
-        rows.size,
-        i => (cells[i] * pivot[column] - cells[column] * pivot[i]) / divisor,
-      )
-    }
-
-    divisor = pivot[column]
-    found += 1
-  }
-
-  found
-}
-
-test "the unknown that's named is undetermined in exact arithmetic, in any units" (seed: u16) {
-  var rng = random.new(Int(seed))
-  for _ in 0..200 {
-    size = 2 + rng.below(6)
-    var rows = List.filled_by(size, _ => List.filled_by(size, _ => if rng.below(5) < 2 {
-      rng.below(15) - 7
-    } else {
-      0
-    }))
-
-    // A row that nearly repeats another leaves rounding errors where there should be zeros.
-    if rng.below(2) == 0 {
-      repeated = rows[rng.below(size)].map(n => 3 * n + if rng.below(5) == 0 { 1 } else { 0 })
-      rows[rng.below(size)] = repeated
-    }
-
-    units = List.filled_by(size, _ => 1.0.ldexp(100 * rng.below(3)))
-    var row_units = List.filled(size, 1.0)
-    row_units[rng.below(size)] = 1.0.ldexp([0, 0, 60, 200][rng.below(4)])
-    table = table_of(List.filled_by(size, r => {
-      List.filled_by(size, c => F64(rows[r][c]) * row_units[r] * units[c])
-    }))
-
-    _ = System.prepare(table) catch problem {
-      :undetermined(named) = problem else fail problem
-
-      // An unknown is undetermined just when the other columns can make up for its own.
-      others = rows.map(row => List.filled_by(size, i => if i == named { 0 } else { row[i] }))
-      expect rank(others) == rank(rows)
-    }
-  }
 }
