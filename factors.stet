@@ -1,7 +1,7 @@
 // Gaussian elimination with row exchanges. It skips the zeros, so its time and slots follow the
 // cells that fill in and not the width of a band. It's always done in F64s, since rounding adds up
 // along a chain until F32s have no digits left.
-import ./lines { Cell, Lines }
+import ./cell_lists { Cell, CellLists }
 import ./order { Order }
 import ./position { Side, max_size }
 import ./problem { PrepareProblem }
@@ -11,8 +11,9 @@ import ./units { Towers, towers_of }
 pub type Factors {
   order: Order,
   pivots: List<Cell<F64>>,
-  lower: Lines<F64>,  // For each step, the multiple of its pivot's row that other rows lost.
-  upper: Lines<F64>,  // For each step, what its column has in the rows of earlier steps, by step.
+  lower: CellLists<F64>,  // For each step, the multiple of its pivot's row that other rows lost.
+  // For each step, what its column has in the rows of earlier steps, by step.
+  upper: CellLists<F64>,
 }
 
 // Eliminates a table a column at a time. A column isn't touched until its turn, and then catches up
@@ -20,7 +21,7 @@ pub type Factors {
 // as just a 1 in that row, which sets it apart from the free ones. It gives up as soon as it has
 // more slots than `room`. A cell whose size is under `negligible` counts as zero.
 pub fn Factors.new(
-  columns: Lines<F64>,
+  columns: CellLists<F64>,
   is_held: [Bool],
   take order: Order,
   room: Int,
@@ -36,7 +37,7 @@ pub fn Factors.new(
 
   size = Side(columns.size())
   towers = towers_of(columns, is_held)
-  var factors = Factors { order, pivots: [], lower: Lines(), upper: Lines() }
+  var factors = Factors { order, pivots: [], lower: CellLists(), upper: CellLists() }
   var column = Column(size), above = List<Cell<F64>>(), below = List<Cell<F64>>()
   for step in 0..size {
     invariant factors.size() == step and column.steps.size == size
@@ -51,7 +52,7 @@ pub fn Factors.new(
     if is_held[unknown] {
       column.add(step, unknown, 1.0)
     } else {
-      for cell in columns.line(unknown) { column.add(step, cell.index, cell.value) }
+      for cell in columns.at(unknown) { column.add(step, cell.index, cell.value) }
     }
 
     while column.take_next() is some(cell) {
@@ -62,7 +63,7 @@ pub fn Factors.new(
       if cell.value == 0.0 or cell.value.abs() < negligible { continue }
       if column.steps[cell.index] is some(earlier) {
         above.push(Cell { index: earlier, value: cell.value })
-        for lost in factors.lower.line(earlier) {
+        for lost in factors.lower.at(earlier) {
           column.add(step, lost.index, -lost.value * cell.value)
         }
       } else {
@@ -87,7 +88,7 @@ pub fn Factors.new(
 
 pub spec fn Factors.size(self) -> Int { @pivots.size }
 
-// Each step has its lines, and they only name rows of a table of this size, and steps that are
+// Each step has its lists, and they only name rows of a table of this size, and steps that are
 // done.
 pub spec fn Factors.is_within(self, size: Int) -> Bool {
   @order.is_for(size)
@@ -109,7 +110,7 @@ pub fn Factors.solve(self, take loads: List<F64>) -> List<F64> {
   var unknowns = List<F64>()
   for step, pivot in @pivots {
     load = loads[pivot.index]
-    for cell in @lower.line(step) { loads[cell.index] -= cell.value * load }
+    for cell in @lower.at(step) { loads[cell.index] -= cell.value * load }
     unknowns.push(load)
   }
 
@@ -121,7 +122,7 @@ pub fn Factors.solve(self, take loads: List<F64>) -> List<F64> {
 fn Factors.substitute_back(self, edit items: [F64]) {
   for step, pivot in reverse @pivots {
     unknown = items[step] / pivot.value
-    for cell in @upper.line(step) { items[cell.index] -= cell.value * unknown }
+    for cell in @upper.at(step) { items[cell.index] -= cell.value * unknown }
     items[step] = unknown
   }
 }
@@ -131,7 +132,7 @@ fn Factors.substitute_back(self, edit items: [F64]) {
 // that should have had none. So this finds how the earlier unknowns would move to make up for it,
 // and takes the one that moves most. A move is weighed by the largest entry in its column, with
 // each row in its own units, so that neither the unknowns' units nor one row's matter.
-fn Factors.loosest(self, above: [Cell<F64>], columns: Lines<F64>, towers: [Towers]) -> Int {
+fn Factors.loosest(self, above: [Cell<F64>], columns: CellLists<F64>, towers: [Towers]) -> Int {
   var moves = List.filled(@pivots.size, 0.0)
   for cell in above { moves[cell.index] = cell.value }
   @substitute_back(edit moves)
@@ -140,7 +141,7 @@ fn Factors.loosest(self, above: [Cell<F64>], columns: Lines<F64>, towers: [Tower
   var loosest = @order.unknown_of(@pivots.size), most = 0.0
   for step, move in reverse moves {
     unknown = @order.unknown_of(step)
-    for cell in columns.line(unknown) {
+    for cell in columns.at(unknown) {
       weight = (move * cell.value).abs() / towers[cell.index].unit()
       if weight > most {
         loosest = unknown

@@ -3,7 +3,7 @@
 // Row exchanges only keep numbers from growing if each row's unknowns come close together. In a
 // ring that's taken as it's numbered, the first row waits for the last unknown, and what it passes
 // on can grow at every step. Going round both sides at once makes the ring a narrow band.
-import ./lines { Cell, Lines }
+import ./cell_lists { Cell, CellLists }
 import ./position { Side, max_size }
 
 // Each step's unknown. The list is empty if they're taken as they're numbered.
@@ -21,8 +21,8 @@ pub fn Order.as_numbered() -> Order { Order { unknowns: [] } }
 // search from neighbor to neighbor makes the longest span short, and shorter than it was. That's
 // the reverse Cuthill-McKee order, without its sorting.
 pub fn Order.new<T: Float + Ordered>(
-  rows: Lines<T>,
-  columns: Lines<F64>,
+  rows: CellLists<T>,
+  columns: CellLists<F64>,
   is_held: [Bool],
 ) -> Order {
   require rows.size() == is_held.size, columns.size() == is_held.size, is_held.size <= max_size
@@ -30,7 +30,7 @@ pub fn Order.new<T: Float + Ordered>(
   claim result.is_for(is_held.size)
 
   var longest = 0
-  for row in 0..rows.size() { longest = max(longest, span_of(rows.line(row), is_held)) }
+  for row in 0..rows.size() { longest = max(longest, span_of(rows.at(row), is_held)) }
   allowed = min(longest - min_gain, max_span)
 
   var found = Found(is_held.size), done = 0
@@ -46,7 +46,7 @@ pub fn Order.new<T: Float + Ordered>(
 
       unknown = found.unknowns[done]
       if not is_held[unknown] {
-        for entry in columns.line(unknown) { found.add_free(rows.line(entry.index), is_held) }
+        for entry in columns.at(unknown) { found.add_free(rows.at(entry.index), is_held) }
       }
 
       // If this is a row's first unknown, its others are all in the rest of the list.

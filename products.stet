@@ -19,7 +19,7 @@ pub fn Table.multiply<T: Float>(self, vector: [T]) -> List<T> fails Problem {
   } by {
     prove every row in 0..@size() {
       identical(
-        @row_sum(:stored, row, vector.size, vector, T(0), plus, product),
+        @row_sum(:stored, row, vector.size, vector, T(0), plus, term_of),
         @full_row(row, vector.size, vector),
       )
     } by {
@@ -27,12 +27,12 @@ pub fn Table.multiply<T: Float>(self, vector: [T]) -> List<T> fails Problem {
     }
   }
 
-  @multiply_with(vector, T(0), plus, product)
+  @multiply_with(vector, T(0), plus, term_of)
 }
 
 fn plus<T: Float>(a: T, b: T) -> T { a + b }
 
-fn product<T: Float>(cell: T, item: T) -> T { cell * item }
+fn term_of<T: Float>(cell: T, item: T) -> T { cell * item }
 
 // Multiplies with the caller's own arithmetic, such as that of integers, or of shortest paths. The
 // order and grouping of a sum mustn't matter to `add`, and adding `zero` has to change nothing.

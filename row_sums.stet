@@ -12,10 +12,10 @@ internal spec fn Table.full_row<T: Float>(self, row: Int, end: Int, vector: [T])
 }
 
 // Which of a row's cells a sum takes in.
-internal spec type Cells = all | stored
+internal spec type Coverage = all | stored
 
-spec fn Table.is_among(self, cells: Cells, row: Int, column: Int) -> Bool {
-  match cells {
+spec fn Table.is_among(self, coverage: Coverage, row: Int, column: Int) -> Bool {
+  match coverage {
     :all => true
     :stored => @shape.stores(row, column)
   }
@@ -25,7 +25,7 @@ spec fn Table.is_among(self, cells: Cells, row: Int, column: Int) -> Bool {
 // says nothing useful once the arithmetic has failed.
 internal spec fn Table.row_sum<T: Copy + Owned, Item, Sum: Copy + Owned, E>(
   self,
-  cells: Cells,
+  coverage: Coverage,
   row: Int,
   end: Int,
   vector: [Item],
@@ -37,8 +37,8 @@ internal spec fn Table.row_sum<T: Copy + Owned, Item, Sum: Copy + Owned, E>(
 
   if end <= 0 { return start }
   column = end - 1
-  before = @row_sum(cells, row, column, vector, start, add, times)
-  if column < vector.size and @is_among(cells, row, column) {
+  before = @row_sum(coverage, row, column, vector, start, add, times)
+  if column < vector.size and @is_among(coverage, row, column) {
     add(before, times(@get(row, column), vector[column])) catch _ { before }
   } else {
     before

@@ -2,7 +2,7 @@
 part proofs/solving
 
 import ./factors { Factors }
-import ./lines { Cell, Lines }
+import ./cell_lists { Cell, CellLists }
 import ./order { Order }
 import ./position { Position }
 import ./problem { Misfit, PrepareProblem, SolveProblem }
@@ -10,8 +10,8 @@ import ./storage { Table }
 
 pub type System<T: Float + Ordered> {
   is_held: List<Bool>,
-  rows: Lines<T>,  // The table's free rows, to check each answer against. A held row is empty.
-  scale: F64,      // The factors are those of the table times this.
+  rows: CellLists<T>,  // The table's free rows, to check each answer against. A held row is empty.
+  scale: F64,          // The factors are those of the table times this.
   factors: Factors,
 }
   claim @rows.size() == @is_held.size and @rows.is_within(@is_held.size)
@@ -43,7 +43,7 @@ pub fn System.prepare(table: Table<T>, held: [Int] = [], limit: Int = Int.max_va
     }
   }
 
-  // Every row has a flag, a pivot and its index, and a start in each of three lists of lines.
+  // Every row has a flag, a pivot and its index, and a start in each of three CellLists.
   // The rest are those lists' ends, and the scale.
   least = 6 * size + 4
   if least > limit { fail :over_limit }
@@ -64,18 +64,18 @@ pub fn System.prepare(table: Table<T>, held: [Int] = [], limit: Int = Int.max_va
 pub fn System.slots(self) -> Int { @is_held.size + @rows.slots() + 1 + @factors.slots() }
 
 // Walks give the same entries in every layout, so nothing after this can depend on it.
-fn free_rows<T: Float + Ordered>(table: Table<T>, is_held: [Bool], max_cells: Int) -> Lines<T>
+fn free_rows<T: Float + Ordered>(table: Table<T>, is_held: [Bool], max_cells: Int) -> CellLists<T>
     fails PrepareProblem {
   require is_held.size == table.size(), table.background == T(0), max_cells >= 0
   claim if succeeds {
     are_free_rows(result, table, is_held) and result.cells.size <= max_cells
   }
 
-  var rows = Lines<T>(), cells = List<Cell<T>>()
+  var rows = CellLists<T>(), cells = List<Cell<T>>()
   for row in 0..table.size() {
     invariant rows.size() == row and rows.is_within(table.size())
     invariant every done in 0..row {
-      is_held[done] or is_row(rows.line(done), table, done, table.size())
+      is_held[done] or is_row(rows.at(done), table, done, table.size())
     }
 
     cells.clear()
@@ -158,7 +158,7 @@ fn System.unknowns_for(self, given: [T]) -> List<T> {
 fn System.free_loads(self, given: [T]) -> List<F64> {
   List.filled_by(given.size, row => {
     var load = F64(given[row]) * @scale
-    for cell in @rows.line(row) {
+    for cell in @rows.at(row) {
       if @is_held[cell.index] { load -= F64(cell.value) * @scale * F64(given[cell.index]) }
     }
 
@@ -178,7 +178,7 @@ fn System.check(self, answer: [T], given: [T], tolerance: T) fails SolveProblem 
     invariant worst.is_finite()
 
     if is_held { continue }
-    misfit = (given[row] - dot(@rows.line(row), answer)).abs()
+    misfit = (given[row] - dot(@rows.at(row), answer)).abs()
     if not misfit.is_finite() { fail :not_finite }
     if misfit > worst {
       worst_row = row

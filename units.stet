@@ -4,7 +4,7 @@
 // So entries are only compared within a column. A row *towers* in a column if its entry is far
 // larger than every other there, or is the only one. It may well do that in the column that it's
 // the pivot of, but to tower in two it has to be in larger units.
-import ./lines { Cell, Lines }
+import ./cell_lists { Cell, CellLists }
 
 // A smaller factor costs about three digits at most, which isn't worth a change of pivot.
 const min_tower = 1000.0
@@ -13,7 +13,7 @@ const min_tower = 1000.0
 pub type Towers { column: Int = 0, first: F64 = 1.0, second: F64 = 1.0 }
 
 // Returns each row's towers in the free columns.
-pub fn towers_of(columns: Lines<F64>, is_held: [Bool]) -> List<Towers> {
+pub fn towers_of(columns: CellLists<F64>, is_held: [Bool]) -> List<Towers> {
   require columns.size() == is_held.size
   proved require columns.is_within(is_held.size)
   claim result.size == is_held.size
@@ -21,7 +21,7 @@ pub fn towers_of(columns: Lines<F64>, is_held: [Bool]) -> List<Towers> {
   var towers = List.filled(is_held.size, Towers {})
   for column in 0..columns.size() {
     if is_held[column] { continue }
-    cells = columns.line(column)
+    cells = columns.at(column)
     largest = cells.max_by(cell => cell.value.abs()) else continue
     var next = 0.0
     for cell in cells {

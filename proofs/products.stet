@@ -4,7 +4,7 @@ part of storage
 // Cells that a sum doesn't take in leave it as it was.
 proof fn Table.skips<T: Copy + Owned, Item, Sum: Copy + Owned, E>(
   self,
-  cells: Cells,
+  coverage: Coverage,
   row: Int,
   from: Int,
   to: Int,
@@ -13,14 +13,16 @@ proof fn Table.skips<T: Copy + Owned, Item, Sum: Copy + Owned, E>(
   add: fn(Sum, Sum) -> Sum fails E,
   times: fn(T, Item) -> Sum fails E,
 ) {
-  require from <= to, every column in from..to { not @is_among(cells, row, column) }
+  require from <= to, every column in from..to { not @is_among(coverage, row, column) }
   claim identical(
-    @row_sum(cells, row, to, vector, start, add, times),
-    @row_sum(cells, row, from, vector, start, add, times),
+    @row_sum(coverage, row, to, vector, start, add, times),
+    @row_sum(coverage, row, from, vector, start, add, times),
   )
   decreases to - from
 
-  if from < to { @skips(cells, row, from, to - 1, vector, start, add, times) }
+  if from < to {
+    @skips(coverage, row, from, to - 1, vector, start, add, times)
+  }
 }
 
 // So do the diagonals from `from` up to `to`, in every row, if none of them is stored.
@@ -111,7 +113,7 @@ proof fn Table.skips_zeros<T: Copy + Owned, Item, Sum: Copy + Owned + Equal, E>(
 proof fn Table.zeros_add_nothing<T: Float>(self, row: Int, end: Int, vector: [T]) {
   require end <= vector.size, every item in vector { @background * item == T(0) }
   claim identical(
-    @row_sum(:stored, row, end, vector, T(0), plus, product),
+    @row_sum(:stored, row, end, vector, T(0), plus, term_of),
     @full_row(row, end, vector),
   )
   claim not identical(@full_row(row, end, vector), -T(0))

@@ -35,7 +35,7 @@ spec fn System.fits(self, answer: [T], given: [T], tolerance: T) -> Bool {
 spec fn System.misfit(self, row: Int, answer: [T], given: [T]) -> T {
   require 0 <= row < @is_held.size, given.size == @is_held.size
 
-  (given[row] - sum_of(@rows.line(row), @rows.line(row).size, answer)).abs()
+  (given[row] - sum_of(@rows.at(row), @rows.at(row).size, answer)).abs()
 }
 
 // Adds up the first `count` cells, each times its item.
@@ -49,12 +49,12 @@ spec fn sum_of<T: Float + Ordered>(cells: [Cell<T>], count: Int, vector: [T]) ->
 }
 
 spec fn are_free_rows<T: Float + Ordered>(
-  rows: Lines<T>,
+  rows: CellLists<T>,
   table: Table<T>,
   is_held: [Bool],
 ) -> Bool {
   rows.size() == table.size() and is_held.size == table.size() and every row in 0..table.size() {
-    is_held[row] or is_row(rows.line(row), table, row, table.size())
+    is_held[row] or is_row(rows.at(row), table, row, table.size())
   }
 }
 
@@ -101,13 +101,13 @@ internal proof fn System.multiplies_as(self, table: Table<T>, held: [Int], vecto
   claim every row, is_held in @is_held {
     if not is_held {
       identical(
-        sum_of(@rows.line(row), @rows.line(row).size, vector),
+        sum_of(@rows.at(row), @rows.at(row).size, vector),
         table.full_row(row, vector.size, vector),
       )
     }
   } by {
     if not is_held {
-      cells = @rows.line(row)
+      cells = @rows.at(row)
       sums_as_table(cells, cells.size, table, row, vector)
       table.passes_zeros(row, past(cells, cells.size), vector.size, vector)
     }

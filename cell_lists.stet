@@ -4,41 +4,41 @@ import ./position { Side }
 // In a row, `index` is the cell's column. In a column, it's the cell's row.
 pub data Cell<T> { index: Side, value: T }
 
-// Line i has the cells from starts[i] up to starts[i + 1]. Lines are only ever added at the end.
-pub type Lines<T: Float + Ordered> { starts: List<Size>, pub readonly cells: List<Cell<T>> }
+// List i has the cells from starts[i] up to starts[i + 1]. Lists are only ever added at the end.
+pub type CellLists<T: Float + Ordered> { starts: List<Size>, pub readonly cells: List<Cell<T>> }
   claim @starts.size > 0 and @starts[0] == 0 and @starts[@starts.size - 1] == @cells.size
   claim every j in 0..@starts.size {
     every i in 0..j { @starts[i] <= @starts[j] }
   }
 
-pub fn Lines.new() -> Lines<T> { Lines { starts: [0], cells: [] } }
+pub fn CellLists.new() -> CellLists<T> { CellLists { starts: [0], cells: [] } }
 
-pub fn Lines.size(self) -> Int { @starts.size - 1 }
+pub fn CellLists.size(self) -> Int { @starts.size - 1 }
 
-pub fn Lines.line(self, i: Int) -> [Cell<T>] {
+pub fn CellLists.at(self, i: Int) -> [Cell<T>] {
   require 0 <= i < @size()
 
   @cells[@starts[i]..@starts[i + 1]]
 }
 
-pub spec fn Lines.is_within(self, size: Int) -> Bool {
+pub spec fn CellLists.is_within(self, size: Int) -> Bool {
   every cell in @cells { cell.index < size }
 }
 
 // A cell takes two slots, for its index and its value.
-pub fn Lines.slots(self) -> Int { @starts.size + 2 * @cells.size }
+pub fn CellLists.slots(self) -> Int { @starts.size + 2 * @cells.size }
 
-pub fn Lines.push(edit self, line: [Cell<T>]) {
-  claim @size() == (old self).size() + 1 and identical(@line(@size() - 1), line)
-  claim every i in 0..(old self).size() { identical(@line(i), (old self).line(i)) }
+pub fn CellLists.push(edit self, list: [Cell<T>]) {
+  claim @size() == (old self).size() + 1 and identical(@at(@size() - 1), list)
+  claim every i in 0..(old self).size() { identical(@at(i), (old self).at(i)) }
 
-  @cells.extend(line)
+  @cells.extend(list)
   @starts.push(@cells.size)
 }
 
 // Returns the columns of these rows, as F64s times `scale`. It counts each column's cells first, so
 // that they can go straight to their places.
-pub fn Lines.transposed(self, scale: F64) -> Lines<F64> {
+pub fn CellLists.transposed(self, scale: F64) -> CellLists<F64> {
   claim result.size() == @size() and result.is_within(@size())
 
   var counts = List.filled(@size(), Size(0))
@@ -78,7 +78,7 @@ pub fn Lines.transposed(self, scale: F64) -> Lines<F64> {
     }
   }
 
-  Lines { starts, cells }
+  CellLists { starts, cells }
 }
 
 spec fn count_in<T: Float + Ordered>(cells: [Cell<T>], column: Int) -> Int {
