@@ -1,8 +1,8 @@
 // The rows or the columns of a square table, as lists of the cells that aren't zero.
-import ./position { Side }
+import ./position { Coordinate }
 
 // In a row, `index` is the cell's column. In a column, it's the cell's row.
-pub data Cell<T> { index: Side, value: T }
+pub data Cell<T> { index: Coordinate, value: T }
 
 // List i has the cells from starts[i] up to starts[i + 1]. Lists are only ever added at the end.
 pub type CellLists<T: Float + Ordered> { starts: List<Size>, pub readonly cells: List<Cell<T>> }

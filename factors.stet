@@ -3,7 +3,7 @@
 // along a chain until F32s have no digits left.
 import ./cell_lists { Cell, CellLists }
 import ./order { Order }
-import ./position { Side, max_size }
+import ./position { Coordinate, Side, max_size }
 import ./problem { PrepareProblem }
 import ./units { Towers, towers_of }
 
@@ -156,15 +156,15 @@ fn Factors.loosest(self, above: [Cell<F64>], columns: CellLists<F64>, towers: [T
 // The column that's being eliminated. Its cells come out in the order of the steps that their rows
 // were pivots of, so each is final when it's taken. The other rows follow, from top to bottom.
 type Column {
-  steps: List<Side?>,     // For each row, the step that it was the pivot of.
-  reached_in: List<Int>,  // For each row, the last step whose column had a cell there.
-  values: List<F64>,      // For each row, what that cell holds.
+  steps: List<Coordinate?>,  // For each row, the step that it was the pivot of.
+  reached_in: List<Int>,     // For each row, the last step whose column had a cell there.
+  values: List<F64>,         // For each row, what that cell holds.
   queue: Heap<Turn>,
 }
   claim @reached_in.size == @steps.size and @values.size == @steps.size
   claim every turn in @queue.items() { turn.row < @steps.size }
 
-type Turn { rank: Int, row: Side }
+type Turn { rank: Int, row: Coordinate }
 
 fn is_sooner(a: Turn, b: Turn) -> Bool { a.rank < b.rank }
 
@@ -177,7 +177,7 @@ fn Column.new(size: Side) -> Column {
   }
 }
 
-fn Column.add(edit self, step: Int, row: Side, amount: F64) {
+fn Column.add(edit self, step: Int, row: Coordinate, amount: F64) {
   require row < @steps.size
   claim @steps == old @steps and @rows_left(step) == (old self).rows_left(step)
 

@@ -3,7 +3,8 @@ import random
 fn factors_of(rows: [List<F64>]) -> Factors {
   var columns = CellLists<F64>()
   for column in 0..rows.size {
-    cells = List.filled_by(rows.size, row => Cell { index: Side(row), value: rows[row][column] })
+    cells =
+      List.filled_by(rows.size, row => Cell { index: Coordinate(row), value: rows[row][column] })
     columns.push(cells.filter(cell => cell.value != 0.0))
   }
 

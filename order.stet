@@ -4,10 +4,10 @@
 // ring that's taken as it's numbered, the first row waits for the last unknown, and what it passes
 // on can grow at every step. Going round both sides at once makes the ring a narrow band.
 import ./cell_lists { Cell, CellLists }
-import ./position { Side, max_size }
+import ./position { Coordinate, Side, max_size }
 
 // Each step's unknown. The list is empty if they're taken as they're numbered.
-pub type Order { unknowns: List<Side> }
+pub type Order { unknowns: List<Coordinate> }
 
 // Any order this narrow takes few slots. A wider one could take far more than the caller's own.
 const max_span = 64
@@ -59,13 +59,13 @@ pub fn Order.new<T: Float + Ordered>(
 }
 
 // The unknowns that the search has reached, each once.
-type Found { unknowns: List<Side>, is_listed: List<Bool> }
+type Found { unknowns: List<Coordinate>, is_listed: List<Bool> }
   claim @unknowns.size == @is_listed.count(is_listed => is_listed)
   claim every unknown in @unknowns { unknown < @is_listed.size }
 
 fn Found.new(size: Side) -> Found { Found { unknowns: [], is_listed: List.filled(size, false) } }
 
-fn Found.add(edit self, unknown: Side) {
+fn Found.add(edit self, unknown: Coordinate) {
   require unknown < @is_listed.size
   claim @is_listed[unknown] and @keeps(old self)
 

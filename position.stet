@@ -3,8 +3,11 @@
 // The most rows that a table can have. Past this, the price of a band might not fit in an Int.
 pub const max_size = 1 << 31
 
-// A table's number of rows, which is also its number of columns.
+// A number of rows or of columns, such as a table's size.
 pub type Side = Int where 0 <= it <= max_size
+
+// Says which row, column, unknown or step, counting from 0. It may be just past the last of them.
+pub type Coordinate = Int where 0 <= it <= max_size
 
 // Names a diagonal by its column minus its row, so the main diagonal is 0, and those above it are
 // positive.
@@ -24,7 +27,7 @@ pub fn Line.at(self, step: Int) -> Position {
 }
 
 // `count` neighboring cells of a row, from the column `first`, in neighboring slots from `slot`.
-pub data Run { first: Side, count: Side, slot: Int }
+pub data Run { first: Coordinate, count: Side, slot: Int }
 
 pub spec fn Run.is_within(self, size: Int, slots: Int) -> Bool {
   @first + @count <= size and 0 <= @slot and @slot + @count <= slots

@@ -99,7 +99,7 @@ fn Table.add_runs<T: Copy + Owned, Item, Sum: Copy + Owned, E>(
   self,
   edit sums: [Sum],
   vector: [Item],
-  run_of: fn(Side) -> Run,
+  run_of: fn(Coordinate) -> Run,
   add: fn(Sum, Sum) -> Sum fails E,
   times: fn(T, Item) -> Sum fails E,
 ) fails E {
@@ -201,7 +201,7 @@ inline fn Table.add_diagonal<T: Copy + Owned, Item, Sum: Copy + Owned, E>(
   edit sums: [Sum],
   vector: [Item],
   diagonal: Diagonal,
-  top: Side,
+  top: Coordinate,
   add: fn(Sum, Sum) -> Sum fails E,
   times: fn(T, Item) -> Sum fails E,
 ) fails E {
@@ -259,7 +259,7 @@ fn Table.add_every_cell<T: Copy + Owned, Item, Sum: Copy + Owned, E>(
 
     spec start = sums[row]
     edit sum = sums[row]
-    var walk = @row(row), from: Side = 0
+    var walk = @row(row), from: Coordinate = 0
     while walk.next() is some(entry) {
       invariant from == walk.step and from <= @size()
       invariant if is_order_free(add) {

@@ -4,7 +4,9 @@ part products, proofs/products, reshaping, row_sums, walks
 import bitset { BitSet }
 import ./adding { added, added_up, is_order_free, is_zero, regroup }
 import ./pattern { Pattern }
-import ./position { Line, Position, Run, Side, are_in_row_order, are_inside, has_cell, is_inside }
+import ./position {
+  Coordinate, Line, Position, Run, Side, are_in_row_order, are_inside, has_cell, is_inside,
+}
 import ./problem { Problem }
 import ./range_sums { RangeSums }
 import ./shapes/diagonals { Diagonal, Diagonals }

@@ -4,7 +4,7 @@ part of storage
 pub data Entry<T> { row: Int, column: Int, value: T }
 
 // The entries of one row or column that haven't been visited yet, which are those from `step` on.
-pub type Walk<T: Copy + Owned> { table: read Table<T>, line: Line, step: Side }
+pub type Walk<T: Copy + Owned> { table: read Table<T>, line: Line, step: Coordinate }
 
 // Walks a row's entries from left to right. It skips padding, so it's the same in every layout. A
 // row that's outside the table has no entries.

@@ -1,6 +1,8 @@
 // A fixed-width band: each row has one slot for each of a run of neighboring diagonals. Rows follow
 // one another, and where the band overhangs the table's edge, its slots go unused.
-import ../position { Offset, Position, Run, Side, are_inside, has_diagonal, is_inside, max_size }
+import ../position {
+  Coordinate, Offset, Position, Run, Side, are_inside, has_diagonal, is_inside, max_size,
+}
 import ./layout { Layout, count_run, is_in_band }
 
 type Width = Int where 0 <= it < 2 * max_size
@@ -46,19 +48,19 @@ pub fn Band.slot(self, row: Int, column: Int) -> Int? {
 }
 
 // Returns the first stored column of a row, from `column` on.
-pub fn Band.next_in_row(self, row: Side, column: Side) -> Int? {
+pub fn Band.next_in_row(self, row: Coordinate, column: Coordinate) -> Int? {
   next = max(column, row + @lowest)
   if next < min(@size, row + @lowest + @width) { next } else { none }
 }
 
 // Returns the first stored row of a column, from `row` on.
-pub fn Band.next_in_column(self, row: Side, column: Side) -> Int? {
+pub fn Band.next_in_column(self, row: Coordinate, column: Coordinate) -> Int? {
   next = max(row, column - @lowest - @width + 1)
   if next < min(@size, column - @lowest + 1) { next } else { none }
 }
 
 // Returns the columns that a row stores.
-pub fn Band.run(self, row: Side) -> Run {
+pub fn Band.run(self, row: Coordinate) -> Run {
   require row < @size
   claim result.is_within(@size, @value_slots())
   claim every column: Int { result.slot_of(column) == @slot(row, column) }

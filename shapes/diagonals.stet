@@ -1,7 +1,7 @@
 // A list of whole diagonals, from the lowest to the highest. Each takes only as many slots as it
 // has cells, so one that's near a corner costs almost nothing.
 import bitset { BitSet }
-import ../position { Offset, Position, Side, are_inside, has_diagonal, is_inside }
+import ../position { Coordinate, Offset, Position, Side, are_inside, has_diagonal, is_inside }
 import ./layout { Layout, diagonal_length }
 
 // `start` is the slot of the diagonal's top left cell.
@@ -113,13 +113,13 @@ pub fn Diagonals.slot(self, row: Int, column: Int) -> Int? {
 }
 
 // Returns the first stored column of a row, from `column` on.
-pub fn Diagonals.next_in_row(self, row: Side, column: Side) -> Int? {
+pub fn Diagonals.next_in_row(self, row: Coordinate, column: Coordinate) -> Int? {
   diagonal = try @list.get(@count_below(column - row))
   if row + diagonal.offset < @size { row + diagonal.offset } else { none }
 }
 
 // Returns the first stored row of a column, from `row` on.
-pub fn Diagonals.next_in_column(self, row: Side, column: Side) -> Int? {
+pub fn Diagonals.next_in_column(self, row: Coordinate, column: Coordinate) -> Int? {
   diagonal = try @list.get(@count_below(column - row + 1) - 1)
   if column - diagonal.offset < @size { column - diagonal.offset } else { none }
 }

@@ -1,6 +1,8 @@
 // The three layouts behind one interface. A shape says which cells are stored and in which slots,
 // and holds no values.
-import ../position { Line, Position, Side, are_in_row_order, are_inside, has_cell, is_inside }
+import ../position {
+  Coordinate, Line, Position, Side, are_in_row_order, are_inside, has_cell, is_inside,
+}
 import ./band { Band }
 import ./diagonals { Diagonals }
 import ./layout { Layout }
@@ -120,7 +122,7 @@ pub fn Shape.slot(self, row: Int, column: Int) -> Int? {
 }
 
 // Returns the first step along a line that's stored, from `step` on.
-pub fn Shape.next_stored(self, line: Line, step: Side) -> Int? {
+pub fn Shape.next_stored(self, line: Line, step: Coordinate) -> Int? {
   claim if result is some(next) {
     step <= next < @size() and @stores(line.at(next).row, line.at(next).column)
   }
@@ -156,7 +158,7 @@ pub fn Shape.cells_where(self, keep: fn(Int) -> Bool) -> List<Position> {
       if at.row < row and @slot(at.row, at.column) is some(slot) and keep(slot) { cells.has(at) }
     }
 
-    var step: Side = 0
+    var step: Coordinate = 0
     while @next_stored(:row(row), step) is some(column) {
       invariant are_in_row_order(cells)
       invariant every at in cells { (at.row, at.column) < (row, step) }

@@ -1,5 +1,5 @@
 // A skyline: each row is stored from its first entry to its last, and rows follow one another.
-import ../position { Position, Run, Side, are_inside, has_cell, is_inside }
+import ../position { Coordinate, Position, Run, Side, are_inside, has_cell, is_inside }
 import ./band { Band }
 import ./layout { Layout, count_run, is_in_skyline, row_length }
 
@@ -9,7 +9,7 @@ type Start = Int where 0 <= it <= 1 << 62
 // `bounds` is a band that has every stored cell, so that a column walk needn't ask every row.
 pub type Skyline {
   pub readonly bounds: Band,
-  pub readonly firsts: List<Side>,
+  pub readonly firsts: List<Coordinate>,
   pub readonly starts: List<Start>,
 }
   claim @firsts.size == @bounds.size and are_rising(@bounds.size, @starts)
@@ -54,13 +54,13 @@ spec fn is_tight(positions: [Position], row: Int, first: Int, end: Int) -> Bool 
 }
 
 // Returns each row's first column, and the column after its last. Both are 0 for an empty row.
-fn extents_of(size: Side, positions: [Position]) -> (List<Side>, List<Side>) {
+fn extents_of(size: Side, positions: [Position]) -> (List<Coordinate>, List<Coordinate>) {
   proved require are_inside(size, positions)
   claim result.0.size == size and result.1.size == size
   claim every at in positions { result.0[at.row] <= at.column < result.1[at.row] }
   claim every row in 0..size { is_tight(positions, row, result.0[row], result.1[row]) }
 
-  var firsts = List.filled(size, Side(0)), ends = List.filled(size, Side(0))
+  var firsts = List.filled(size, Coordinate(0)), ends = List.filled(size, Coordinate(0))
   for at in positions {
     // Each row that has a position so far begins and ends with one.
     invariant every row in 0..size { is_tight(positions, row, firsts[row], ends[row]) }
@@ -108,7 +108,7 @@ pub fn Skyline.slot(self, row: Int, column: Int) -> Int? {
 }
 
 // Returns the first stored column of a row, from `column` on.
-pub fn Skyline.next_in_row(self, row: Side, column: Side) -> Int? {
+pub fn Skyline.next_in_row(self, row: Coordinate, column: Coordinate) -> Int? {
   require row < @bounds.size
 
   next = max(column, @firsts[row])
@@ -117,7 +117,7 @@ pub fn Skyline.next_in_row(self, row: Side, column: Side) -> Int? {
 
 // Returns the first stored row of a column, from `row` on. There's no index of columns, so this
 // asks each row that `bounds` says could reach it.
-pub fn Skyline.next_in_column(self, row: Side, column: Side) -> Int? {
+pub fn Skyline.next_in_column(self, row: Coordinate, column: Coordinate) -> Int? {
   claim if result is some(next) { row <= next and @stores(next, column) }
   claim every later in row..(result else @bounds.size) { not @stores(later, column) }
 
@@ -130,7 +130,7 @@ pub fn Skyline.next_in_column(self, row: Side, column: Side) -> Int? {
 }
 
 // Returns the columns that a row stores.
-pub fn Skyline.run(self, row: Side) -> Run {
+pub fn Skyline.run(self, row: Coordinate) -> Run {
   require row < @bounds.size
   claim result.is_within(@bounds.size, @value_slots())
   claim every column: Int { result.slot_of(column) == @slot(row, column) }
