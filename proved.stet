@@ -1,5 +1,5 @@
 // Laws about several calls. This file is only here for its proofs, and users can't import it.
-import ./adding { is_order_free, is_zero }
+import ./proofs/adding { is_order_free, is_zero }
 import ./banded { Entry, Layout, Pattern, Position, System, Table }
 import ./position { are_inside }
 import ./shapes/shape { Shape }
@@ -207,6 +207,8 @@ fn solve_both_ways<T: Float + Ordered>(
   (system.solve(given, tolerance, cutoff), system.solve(given, other_tolerance))
 }
 
+// The two laws above are generic, so they're only proved for the types that they're called with.
+// This and `solve_f32` are just here to call them, and so `prepare` and `solve`, for each float.
 pub fn solve_f64(
   table: Table<F64>,
   held: [Int],

@@ -2,7 +2,7 @@
 // two running totals would lose a small range that comes after a huge item.
 part proofs/range_sums
 
-import ./adding { add_early, add_first, added, added_up, is_order_free, regroup }
+import ./proofs/adding { add_early, add_first, added, added_up, is_order_free, regroup }
 
 // A binary tree in one list. The items are its second half, and node n is the sum of the nodes 2n
 // and 2n + 1.

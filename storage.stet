@@ -1,8 +1,8 @@
 // A table's values, and how they're read and written.
-part products, proofs/products, reshaping, row_sums, walks
+part products, proofs/products, reshaping, proofs/row_sums, walks
 
 import bitset { BitSet }
-import ./adding { added, added_up, is_order_free, is_zero, regroup }
+import ./proofs/adding { added, added_up, is_order_free, is_zero, regroup }
 import ./pattern { Pattern }
 import ./position {
   Coordinate, Line, Position, Run, Side, are_in_row_order, are_inside, has_cell, is_inside,

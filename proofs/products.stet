@@ -1,4 +1,4 @@
-// Why the loops in products.stet give the sums in row_sums.stet.
+// Why the loops in ../products.stet give the sums in row_sums.stet.
 part of storage
 
 // Cells that a sum doesn't take in leave it as it was.

@@ -1,4 +1,4 @@
-// What the claims in solving.stet say, and why a system's rows multiply just as its table does.
+// What the claims in ../solving.stet say, and why a system's rows multiply just as its table does.
 part of solving
 
 // The system holds just these unknowns, and has the table's other rows.

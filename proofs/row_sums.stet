@@ -1,4 +1,4 @@
-// What a product should be, added up a cell at a time, for the claims in products.stet. None of
+// What a product should be, added up a cell at a time, for the claims in ../products.stet. None of
 // this runs, and it mustn't share anything with the code that it checks.
 part of storage
 
