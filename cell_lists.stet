@@ -36,9 +36,9 @@ pub fn CellLists.push(edit self, list: [Cell<T>]) {
   @starts.push(@cells.size)
 }
 
-// Returns the columns of these rows, as F64s times `scale`. It counts each column's cells first, so
-// that they can go straight to their places.
-pub fn CellLists.transposed(self, scale: F64) -> CellLists<F64> {
+// Returns the columns of these rows, with each value passed through `convert`. It counts each
+// column's cells first, so that they can go straight to their places.
+pub fn CellLists.map_transposed(self, convert: fn(T) -> F64) -> CellLists<F64> {
   claim result.size() == @size() and result.is_within(@size())
 
   var counts = List.filled(@size(), Size(0))
@@ -71,7 +71,7 @@ pub fn CellLists.transposed(self, scale: F64) -> CellLists<F64> {
       cell = @cells[at]
       cells[starts[cell.index + 1] - counts[cell.index]] = Cell {
         index: row,
-        value: F64(cell.value) * scale,
+        value: convert(cell.value),
       }
 
       counts[cell.index] -= 1

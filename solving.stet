@@ -6,12 +6,13 @@ import ./cell_lists { Cell, CellLists }
 import ./order { Order }
 import ./position { Position }
 import ./problem { Misfit, PrepareProblem, SolveProblem }
+import ./scale { Scale }
 import ./storage { Table }
 
 pub type System<T: Float + Ordered> {
   is_held: List<Bool>,
   rows: CellLists<T>,  // The table's free rows, to check each answer against. A held row is empty.
-  scale: F64,          // The factors are those of the table times this.
+  scale: Scale,        // The factors are those of the table at this scale.
   factors: Factors,
 }
   claim @rows.size() == @is_held.size and @rows.is_within(@is_held.size)
@@ -51,11 +52,11 @@ pub fn System.prepare(table: Table<T>, held: [Int] = [], limit: Int = Int.max_va
   var is_held = List.filled(size, false)
   for unknown in held { is_held[unknown] = true }
   rows = free_rows(table, is_held, (limit - least) / 2)
-  scale = scale_for(rows.cells)
-  columns = rows.transposed(scale)
+  scale = Scale(rows.cells)
+  columns = rows.map_transposed(value => scale.apply(value))
   order = Order(rows, columns, is_held)
   room = limit - size - rows.slots() - 1
-  factors = Factors(columns, is_held, order, room, negligible_for(rows.cells) * scale)
+  factors = Factors(columns, is_held, order, room, scale.negligible(rows.cells))
   System { is_held, rows, scale, factors }
 }
 
@@ -100,24 +101,6 @@ fn add_row<T: Float + Ordered>(edit cells: List<Cell<T>>, table: Table<T>, row: 
   }
 }
 
-// Returns a power of two that moves a table away from the ends of F64's range, where a pivot
-// could underflow or overflow. That rounds nothing. A table whose numbers aren't all tiny or all
-// huge is left alone, since those at its other end could be lost.
-fn scale_for<T: Float + Ordered>(cells: [Cell<T>]) -> F64 {
-  shrink = F64.epsilon() * F64.epsilon()
-  if cells.all(cell => F64(cell.value).abs() < F64.smallest_normal().sqrt()) { return 1.0 / shrink }
-  if cells.all(cell => F64(cell.value).abs() > F64.max_value().sqrt()) { return shrink }
-  1.0
-}
-
-// What fills in often fades with distance, and takes no slots once it's gone. F64s would keep it
-// seven times as far as F32s do. So it's dropped where the table's own floats would lose it, in
-// units of the smallest entry.
-fn negligible_for<T: Float + Ordered>(cells: [Cell<T>]) -> F64 {
-  smallest = cells.min_by(cell => cell.value.abs()) else return 0.0
-  F64(smallest.value.abs()) * F64(T.smallest_normal() * T.epsilon())
-}
-
 // Returns every unknown. `given` has an item for each row: its load if its unknown is free, or else
 // that unknown's value. No free row of the table times the answer is further than `tolerance` from
 // its load. A free unknown whose absolute value is less than `cutoff` is given as 0.
@@ -157,9 +140,9 @@ fn System.unknowns_for(self, given: [T]) -> List<T> {
 // Returns what's left of each load for the free unknowns to balance, at the factors' scale.
 fn System.free_loads(self, given: [T]) -> List<F64> {
   List.filled_by(given.size, row => {
-    var load = F64(given[row]) * @scale
+    var load = @scale.apply(given[row])
     for cell in @rows.at(row) {
-      if @is_held[cell.index] { load -= F64(cell.value) * @scale * F64(given[cell.index]) }
+      if @is_held[cell.index] { load -= @scale.apply(cell.value) * F64(given[cell.index]) }
     }
 
     load
