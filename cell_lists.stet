@@ -4,6 +4,8 @@ import ./position { Coordinate }
 // In a row, `index` is the cell's column. In a column, it's the cell's row.
 pub data Cell<T> { index: Coordinate, value: T }
 
+pub const slots_per_cell = 2  // One is for its index, and one for its value.
+
 // List i has the cells from starts[i] up to starts[i + 1]. Lists are only ever added at the end.
 pub type CellLists<T: Float + Ordered> { starts: List<Size>, pub readonly cells: List<Cell<T>> }
   claim @starts.size > 0 and @starts[0] == 0 and @starts[@starts.size - 1] == @cells.size
@@ -25,8 +27,8 @@ pub spec fn CellLists.is_within(self, size: Int) -> Bool {
   every cell in @cells { cell.index < size }
 }
 
-// A cell takes two slots, for its index and its value.
-pub fn CellLists.slots(self) -> Int { @starts.size + 2 * @cells.size }
+// The slots that a CellLists takes, if it has this many lists and this many cells in all.
+pub fn list_slots(lists: Size, cells: Size) -> Int { lists + 1 + slots_per_cell * cells }
 
 pub fn CellLists.push(edit self, list: [Cell<T>]) {
   claim @size() == (old self).size() + 1 and identical(@at(@size() - 1), list)

@@ -1,7 +1,7 @@
 // Gaussian elimination with row exchanges. It skips the zeros, so its time and slots follow the
 // cells that fill in and not the width of a band. It's always done in F64s, since rounding adds up
 // along a chain until F32s have no digits left.
-import ./cell_lists { Cell, CellLists }
+import ./cell_lists { Cell, CellLists, list_slots, slots_per_cell }
 import ./order { Order }
 import ./position { Coordinate, Side, max_size }
 import ./problem { PrepareProblem }
@@ -27,7 +27,7 @@ pub fn Factors.new(
   room: Int,
   negligible: F64,
 ) -> Factors fails PrepareProblem {
-  require room >= 2  // That's what it takes with no rows.
+  require room >= Factors.least_slots(0)
   require is_held.size == columns.size(), columns.size() <= max_size
   proved require columns.is_within(is_held.size) and order.is_for(is_held.size)
   claim if succeeds { result.slots() <= room }
@@ -100,7 +100,15 @@ pub spec fn Factors.is_within(self, size: Int) -> Bool {
 }
 
 pub fn Factors.slots(self) -> Int {
-  @order.slots() + 2 * @pivots.size + @lower.slots() + @upper.slots()
+  @order.slots() + step_slots(@pivots.size, @lower.cells.size, @upper.cells.size)
+}
+
+// The factors of a table of this size take at least this many slots.
+pub fn Factors.least_slots(size: Side) -> Int { step_slots(size, 0, 0) }
+
+// Each step has a pivot, and a list in each of `lower` and `upper`.
+fn step_slots(steps: Size, lower_cells: Size, upper_cells: Size) -> Int {
+  slots_per_cell * steps + list_slots(steps, lower_cells) + list_slots(steps, upper_cells)
 }
 
 // Returns the unknowns for which the table gives these loads, apart from rounding.

@@ -2,9 +2,9 @@
 part proofs/solving
 
 import ./factors { Factors }
-import ./cell_lists { Cell, CellLists }
+import ./cell_lists { Cell, CellLists, list_slots, slots_per_cell }
 import ./order { Order }
-import ./position { Position }
+import ./position { Position, Side }
 import ./problem { Misfit, PrepareProblem, SolveProblem }
 import ./scale { Scale }
 import ./storage { Table }
@@ -44,25 +44,33 @@ pub fn System.prepare(table: Table<T>, held: [Int] = [], limit: Int = Int.max_va
     }
   }
 
-  // Every row has a flag, a pivot and its index, and a start in each of three CellLists.
-  // The rest are those lists' ends, and the scale.
-  least = 6 * size + 4
-  if least > limit { fail :over_limit }
-
+  max_cells = max_cells_within(limit, size)
   var is_held = List.filled(size, false)
   for unknown in held { is_held[unknown] = true }
-  rows = free_rows(table, is_held, (limit - least) / 2)
+  rows = free_rows(table, is_held, max_cells)
   scale = Scale(rows.cells)
   columns = rows.map_transposed(value => scale.apply(value))
   order = Order(rows, columns, is_held)
-  room = limit - size - rows.slots() - 1
+  room = limit - slots_besides_factors(size, rows.cells.size)
   factors = Factors(columns, is_held, order, room, scale.negligible(rows.cells))
   System { is_held, rows, scale, factors }
 }
 
 // The slots that the system takes, counting its indexes and what it keeps of the table. They're the
 // same for every layout.
-pub fn System.slots(self) -> Int { @is_held.size + @rows.slots() + 1 + @factors.slots() }
+pub fn System.slots(self) -> Int {
+  slots_besides_factors(@is_held.size, @rows.cells.size) + @factors.slots()
+}
+
+// These are a flag for each row, the free rows with their `cells`, and the scale.
+fn slots_besides_factors(size: Size, cells: Size) -> Int { size + list_slots(size, cells) + 1 }
+
+// Returns how many cells the free rows may have, and still leave room for the smallest factors.
+fn max_cells_within(limit: Int, size: Side) -> Int fails PrepareProblem {
+  least = slots_besides_factors(size, 0) + Factors.least_slots(size)
+  if least > limit { fail :over_limit }
+  (limit - least) / slots_per_cell
+}
 
 // Walks give the same entries in every layout, so nothing after this can depend on it.
 fn free_rows<T: Float + Ordered>(table: Table<T>, is_held: [Bool], max_cells: Int) -> CellLists<T>
