@@ -27,33 +27,55 @@ pub fn System.prepare(table: Table<T>, held: [Int] = [], limit: Int = Int.max_va
   claim terminates
   claim if succeeds { result.is_for(table, held) and result.slots() <= limit }
 
-  size = table.size()
-  if table.background != T(0) { fail :background_not_zero }
-  for unknown in held {
-    if not 0 <= unknown < size { fail :held_outside_table(unknown) }
+  check_input(table, held)
+
+  // This comes before anything is made for each row, which may be too much already.
+  max_cells = max_cells_within(limit, table.size())
+
+  var is_held = List.filled(table.size(), false)
+  for unknown in held { is_held[unknown] = true }
+  rows = free_rows(table, is_held, max_cells)
+  scale = Scale(rows.cells)
+  room = limit - slots_besides_factors(table.size(), rows.cells.size)
+  factors = factors_for(rows, is_held, scale, room)
+  System { is_held, rows, scale, factors }
+}
+
+// Refuses a background that isn't zero, a held unknown outside the table or an entry that isn't
+// finite, in that order.
+fn check_input<T: Float + Ordered>(table: Table<T>, held: [Int]) fails PrepareProblem {
+  claim if succeeds {
+    table.background == T(0) and every unknown in held { 0 <= unknown < table.size() }
   }
 
-  for row in 0..size {
+  if table.background != T(0) { fail :background_not_zero }
+  for unknown in held {
+    if not 0 <= unknown < table.size() { fail :held_outside_table(unknown) }
+  }
+
+  for row in 0..table.size() {
     var walk = table.row(row)
     while walk.next() is some(entry) {
-      decreases size - walk.place()
+      decreases table.size() - walk.place()
 
       if not entry.value.is_finite() {
         fail :entry_not_finite(Position { row, column: entry.column })
       }
     }
   }
+}
 
-  max_cells = max_cells_within(limit, size)
-  var is_held = List.filled(size, false)
-  for unknown in held { is_held[unknown] = true }
-  rows = free_rows(table, is_held, max_cells)
-  scale = Scale(rows.cells)
+// Eliminates the free rows at this scale, in no more slots than `room`.
+fn factors_for<T: Float + Ordered>(
+  rows: CellLists<T>,
+  is_held: [Bool],
+  scale: Scale,
+  room: Int,
+) -> Factors fails PrepareProblem {
+  proved require rows.is_within(is_held.size)
+
   columns = rows.map_transposed(value => scale.apply(value))
-  order = Order(rows, columns, is_held)
-  room = limit - slots_besides_factors(size, rows.cells.size)
-  factors = Factors(columns, is_held, order, room, scale.negligible(rows.cells))
-  System { is_held, rows, scale, factors }
+  Factors(columns, is_held, Order(rows, columns, is_held), room, scale.negligible(rows.cells))
 }
 
 // The slots that the system takes, counting its indexes and what it keeps of the table. They're the
@@ -128,11 +150,7 @@ pub fn System.solve(self, given: [T], tolerance: T, cutoff: T = T(0)) -> List<T>
 
   var answer = @unknowns_for(given)
   for row, is_held in @is_held {
-    if is_held {
-      answer[row] = given[row]
-    } else if answer[row].abs() < cutoff {
-      answer[row] = T(0)
-    }
+    if not is_held and answer[row].abs() < cutoff { answer[row] = T(0) }
   }
 
   // This comes after the cutoff, since a tiny unknown may carry a large load.
@@ -140,9 +158,12 @@ pub fn System.solve(self, given: [T], tolerance: T, cutoff: T = T(0)) -> List<T>
   answer
 }
 
-// Returns what elimination finds. Nothing is rounded to the table's floats until the end.
+// Returns every unknown, before any cutoff. A free one is what elimination finds, which isn't
+// rounded to the table's floats until now. A held one is as given, since what elimination
+// finds for it means nothing.
 fn System.unknowns_for(self, given: [T]) -> List<T> {
-  @factors.solve(@free_loads(given)).map(unknown => T(unknown))
+  found = @factors.solve(@free_loads(given))
+  List.filled_by(given.size, row => if @is_held[row] { given[row] } else { T(found[row]) })
 }
 
 // Returns what's left of each load for the free unknowns to balance, at the factors' scale.
