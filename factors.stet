@@ -16,10 +16,8 @@ pub type Factors {
   upper: CellLists<F64>,
 }
 
-// Eliminates a table a column at a time. A column isn't touched until its turn, and then catches up
-// on just the earlier steps that reach it. A held unknown's row has to be empty. Its column counts
-// as just a 1 in that row, which sets it apart from the free ones. It gives up as soon as it has
-// more slots than `room`. A cell whose size is under `negligible` counts as zero.
+// Eliminates a table a column at a time. A held unknown's row has to be empty. It gives up as soon
+// as it has more slots than `room`, and drops a cell whose size is under `negligible`.
 pub fn Factors.new(
   columns: CellLists<F64>,
   is_held: [Bool],
@@ -46,44 +44,33 @@ pub fn Factors.new(
       if known is some(earlier) { earlier < step }
     }
 
-    above.clear()
-    below.clear()
     unknown = factors.order.unknown_of(step)
-    if is_held[unknown] {
-      column.add(step, unknown, 1.0)
-    } else {
-      for cell in columns.at(unknown) { column.add(step, cell.index, cell.value) }
-    }
-
-    while column.take_next() is some(cell) {
-      invariant every kept in above { kept.index < step }
-      invariant every kept in below { kept.index < size }
-      decreases column.rows_left(step)
-
-      if cell.value == 0.0 or cell.value.abs() < negligible { continue }
-      if column.steps[cell.index] is some(earlier) {
-        above.push(Cell { index: earlier, value: cell.value })
-        for lost in factors.lower.at(earlier) {
-          column.add(step, lost.index, -lost.value * cell.value)
-        }
-      } else {
-        below.push(cell)
-      }
-    }
-
-    // Any cell that's left will do. A threshold here would refuse some table for its units.
-    best = below.find_max_by(cell => towers[cell.index].merit(unknown, cell.value))
+    column.load(step, unknown, columns, is_held)
+    column.catch_up(step, factors.lower, negligible, edit above, edit below)
+    pivot = take_pivot(edit below, unknown, towers)
       else fail :undetermined(factors.loosest(above, columns, towers))
-    pivot = below.remove(best)
-    for edit cell in below { cell.value /= pivot.value }
     column.steps[pivot.index] = step
-    factors.pivots.push(pivot)
-    factors.lower.push(below)
-    factors.upper.push(above)
+    factors.add_step(pivot, above, edit below)
     if factors.slots() > room { fail :over_limit }
   }
 
   factors
+}
+
+// Takes the best pivot out of an unknown's cells in the rows that haven't been a pivot's yet. It's
+// accepted however small it is, since a least size for pivots would refuse some table for its
+// units. So this is none only if there are no cells.
+fn take_pivot(edit below: List<Cell<F64>>, unknown: Int, towers: [Towers]) -> Cell<F64>? {
+  best = try below.find_max_by(cell => towers[cell.index].merit(unknown, cell.value))
+  below.remove(best)
+}
+
+// Records a step. The cells `below` become the multiples of the pivot's row that their rows lose.
+fn Factors.add_step(edit self, pivot: Cell<F64>, above: [Cell<F64>], edit below: [Cell<F64>]) {
+  for edit cell in below { cell.value /= pivot.value }
+  @pivots.push(pivot)
+  @lower.push(below)
+  @upper.push(above)
 }
 
 pub spec fn Factors.size(self) -> Int { @pivots.size }
@@ -184,6 +171,47 @@ fn Column.new(size: Side) -> Column {
     queue: Heap(),
   }
 }
+
+// Starts a step with its unknown's column. A held unknown's counts as just a 1 in its own row. That
+// row is otherwise empty, so this sets it apart from the free ones.
+fn Column.load(edit self, step: Int, unknown: Int, columns: CellLists<F64>, is_held: [Bool]) {
+  if is_held[unknown] {
+    @add(step, unknown, 1.0)
+  } else {
+    for cell in columns.at(unknown) { @add(step, cell.index, cell.value) }
+  }
+}
+
+// A column isn't touched until its turn, and then catches up on just the earlier steps that reach
+// it. This leaves its cells in those steps' rows in `above`, by step, and the rest in `below`.
+fn Column.catch_up(
+  edit self,
+  step: Int,
+  lower: CellLists<F64>,
+  negligible: F64,
+  edit above: List<Cell<F64>>,
+  edit below: List<Cell<F64>>,
+) {
+  above.clear()
+  below.clear()
+  while @take_next() is some(cell) {
+    invariant every kept in above { kept.index < step }
+    invariant every kept in below { kept.index < @steps.size }
+    decreases @rows_left(step)
+
+    if is_gone(cell.value, negligible) { continue }
+    if @steps[cell.index] is some(earlier) {
+      above.push(Cell { index: earlier, value: cell.value })
+      for lost in lower.at(earlier) { @add(step, lost.index, -lost.value * cell.value) }
+    } else {
+      below.push(cell)
+    }
+  }
+}
+
+// Says whether a cell has canceled or faded away. Zero needs a test of its own, since `negligible`
+// may be 0 too, and a zero that was kept could become a pivot.
+fn is_gone(value: F64, negligible: F64) -> Bool { value == 0.0 or value.abs() < negligible }
 
 fn Column.add(edit self, step: Int, row: Coordinate, amount: F64) {
   require row < @steps.size
