@@ -31,6 +31,9 @@ pub fn Order.new<T: Float + Ordered>(
 
   var longest = 0
   for row in 0..rows.size() { longest = max(longest, span_of(rows.at(row), is_held)) }
+
+  // No order could gain enough on a table this narrow, since a span is at least 1.
+  if longest <= min_gain { return Order.as_numbered() }
   allowed = min(longest - min_gain, max_span)
 
   var found = Found(is_held.size), done = 0
@@ -49,12 +52,15 @@ pub fn Order.new<T: Float + Ordered>(
         for entry in columns.at(unknown) { found.add_free(rows.at(entry.index), is_held) }
       }
 
-      // If this is a row's first unknown, its others are all in the rest of the list.
+      // If this is a row's first unknown, its others are all in the rest of the list. So no span
+      // is longer than that rest ever gets, and the search gives up once it's over what's allowed.
       if found.unknowns.size - done > allowed { return Order.as_numbered() }
       done += 1
     }
   }
 
+  // Reversing changes no span, but less fills in. Eliminating an unknown links the neighbors that
+  // it has left, so the tips of branches should go before the junction that they were found from.
   Order { unknowns: found.unknowns.reversed() }
 }
 

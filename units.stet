@@ -23,16 +23,23 @@ pub fn towers_of(columns: CellLists<F64>, is_held: [Bool]) -> List<Towers> {
     if is_held[column] { continue }
     cells = columns.at(column)
     largest = cells.max_by(cell => cell.value.abs()) else continue
-    var next = 0.0
-    for cell in cells {
-      if cell.index != largest.index { next = max(next, cell.value.abs()) }
-    }
-
-    factor = largest.value.abs() / next
+    factor = factor_over_others(largest, cells)
     if factor > min_tower { towers[largest.index].add(column, factor) }
   }
 
   towers
+}
+
+// How many times a column's largest entry is the next largest. One that's alone has nothing to be
+// compared with, so its row could be in any units, and it towers without limit.
+fn factor_over_others(largest: Cell<F64>, cells: [Cell<F64>]) -> F64 {
+  if cells.size == 1 { return F64.infinity() }
+  var next = 0.0
+  for cell in cells {
+    if cell.index != largest.index { next = max(next, cell.value.abs()) }
+  }
+
+  largest.value.abs() / next
 }
 
 fn Towers.add(edit self, column: Int, factor: F64) {
@@ -46,8 +53,12 @@ fn Towers.add(edit self, column: Int, factor: F64) {
 // How many times larger the row's units are than the others', as far as the numbers show.
 pub fn Towers.unit(self) -> F64 { @second }
 
-// How good a pivot the row's `value` in this column would be. A pivot's row is added to the others,
-// and would swamp them wherever else it towers, so the value is divided by that factor.
+// How good a pivot the row's `value` in this column would be, as a pair to compare in order.
+//
+// A pivot's row is added to the others, and would swamp them wherever else it towers, so the first
+// half is the value's size divided by that factor. The second is its plain size, which breaks ties.
+// Those are common, since the first half is 0 for every row that towers elsewhere without limit.
 pub fn Towers.merit(self, column: Int, value: F64) -> (F64, F64) {
-  (value.abs() / if column == @column { @second } else { @first }, value.abs())
+  elsewhere = if column == @column { @second } else { @first }
+  (value.abs() / elsewhere, value.abs())
 }
