@@ -139,7 +139,7 @@ pub fn System.solve(self, given: [T], tolerance: T, cutoff: T = T(0)) -> List<T>
   claim never panics
   claim terminates
   claim if succeeds { @is_answer(result, given, tolerance) }
-  claim if succeeds { @is_cut_off(result, @unknowns_for(given), cutoff) }
+  claim if succeeds { @is_cut_off(result, @free_unknowns_for(given), cutoff) }
 
   claim if succeeds { T(0) <= cutoff <= T.max_value() }
 
@@ -148,9 +148,13 @@ pub fn System.solve(self, given: [T], tolerance: T, cutoff: T = T(0)) -> List<T>
   if tolerance.is_nan() or tolerance < T(0) { fail :bad_tolerance }
   if not cutoff.is_finite() or cutoff < T(0) { fail :bad_cutoff }
 
-  var answer = @unknowns_for(given)
+  var answer = @free_unknowns_for(given)
   for row, is_held in @is_held {
-    if not is_held and answer[row].abs() < cutoff { answer[row] = T(0) }
+    if is_held {
+      answer[row] = given[row]
+    } else if answer[row].abs() < cutoff {
+      answer[row] = T(0)
+    }
   }
 
   // This comes after the cutoff, since a tiny unknown may carry a large load.
@@ -158,12 +162,10 @@ pub fn System.solve(self, given: [T], tolerance: T, cutoff: T = T(0)) -> List<T>
   answer
 }
 
-// Returns every unknown, before any cutoff. A free one is what elimination finds, which isn't
-// rounded to the table's floats until now. A held one is as given, since what elimination
-// finds for it means nothing.
-fn System.unknowns_for(self, given: [T]) -> List<T> {
-  found = @factors.solve(@free_loads(given))
-  List.filled_by(given.size, row => if @is_held[row] { given[row] } else { T(found[row]) })
+// Returns what elimination finds for the free unknowns. A held row's item means nothing, and the
+// caller has to replace it. Nothing is rounded to the table's floats until the end.
+fn System.free_unknowns_for(self, given: [T]) -> List<T> {
+  @factors.solve(@free_loads(given)).map(unknown => T(unknown))
 }
 
 // Returns what's left of each load for the free unknowns to balance, at the factors' scale.
