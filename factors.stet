@@ -40,9 +40,7 @@ pub fn Factors.new(
   for step in 0..size {
     invariant factors.size() == step and column.steps.size == size
     invariant factors.is_within(size)
-    invariant every known in column.steps {
-      if known is some(earlier) { earlier < step }
-    }
+    invariant column.is_at(step)
 
     unknown = factors.order.unknown_of(step)
     column.load(step, unknown, columns, is_held)
@@ -192,6 +190,11 @@ fn Column.catch_up(
   edit above: List<Cell<F64>>,
   edit below: List<Cell<F64>>,
 ) {
+  proved require @is_at(step)
+  claim @steps == old @steps
+  claim every kept in above { kept.index < step }
+  claim every kept in below { kept.index < @steps.size }
+
   above.clear()
   below.clear()
   while @take_next() is some(cell) {
@@ -229,6 +232,13 @@ fn Column.add(edit self, step: Int, row: Coordinate, amount: F64) {
 fn Column.take_next(edit self) -> Cell<F64>? {
   row = (try @queue.pop(is_sooner)).row
   Cell { index: row, value: @values[row] }
+}
+
+// Each row that's been a pivot's was so before this step.
+spec fn Column.is_at(self, step: Int) -> Bool {
+  every known in @steps {
+    if known is some(earlier) { earlier < step }
+  }
 }
 
 // How many more cells a step could take, since it queues each row at most once.

@@ -72,7 +72,7 @@ fn factors_for<T: Float + Ordered>(
   scale: Scale,
   room: Int,
 ) -> Factors fails PrepareProblem {
-  proved require rows.is_within(is_held.size)
+  proved require rows.size() == is_held.size and rows.is_within(is_held.size)
 
   columns = rows.map_transposed(value => scale.apply(value))
   Factors(columns, is_held, Order(rows, columns, is_held), room, scale.negligible(rows.cells))
