@@ -1,8 +1,8 @@
 // A table that's been prepared, so that it can be solved for many sets of loads.
 part proofs/solving
 
-import ./factors { Factors }
 import ./cell_lists { Cell, CellLists, list_slots, slots_per_cell }
+import ./factors { Factors }
 import ./order { Order }
 import ./position { Position, Side }
 import ./problem { Misfit, PrepareProblem, SolveProblem }
