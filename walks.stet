@@ -16,8 +16,9 @@ pub fn Table.row(self, row: Int) -> Walk<T> {
 }
 
 // Walks a column's entries from top to bottom, as `row` does for a row. A skyline has no index of
-// columns, so one long row makes each column slow to walk. To go through them all, use
-// `entries_by_column`.
+// columns, so this asks every row that a band round all of its entries would reach. One entry in a
+// far corner then makes walking every column take n² steps, even if every row is short. To go
+// through them all, use `entries_by_column`.
 pub fn Table.column(self, column: Int) -> Walk<T> {
   claim never panics
   claim identical(result.table, self) and result.line == :column(column) and result.step == 0
